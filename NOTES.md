@@ -1,0 +1,23 @@
+# Notes
+
+## Open questions
+SPEC.md leaves these open. Each says what the package does today.
+- **Should a sequence that's only half typed time out?** The spec only speaks of a timeout for a
+  complete binding that begins a longer one. Here one timeout covers both, since a combo has to be
+  quick. So an editor can't wait forever after Ctrl+X and only briefly after `g`.
+- **Which modes apply to input that's pending when the modes change?** Input that came after the
+  command that changed them gets the new modes. Input that came before a change from outside, such
+  as a dialog that opens, gets the old ones.
+- **What is "an ordering on symbols"?** Stet can't order a variant with `<`, and keys and buttons
+  are usually variants. So a symbol's type gives each symbol a rank, and ranks are ordered.
+
+## Rules that must always hold
+1. No input is lost, doubled or reordered. Each chord goes to exactly one command, is handed back or
+   is still pending, through failed sequences, timeouts and mode changes.
+2. The right command fires: the longest match in the highest mode that has one. The order in which a
+   chord's symbols are listed makes no difference.
+3. Input waits only while a longer binding could still fire, and never past its timeout. So pending
+   input never outgrows the longest binding.
+4. A flush leaves nothing pending.
+5. The shadowing report tells the truth. A binding that it names never fires, what it blames fires
+   in its place, and every other binding fires when it's typed.
