@@ -1,0 +1,42 @@
+import chords { Chord, Symbol }
+import sim
+import tasks
+
+type Button = down | forward | punch
+
+Button is Symbol {
+  fn rank(self) -> Int { Int(self) }
+}
+
+test "two chords are equal just when they have the same symbols" (
+  a: List<Button>,
+  b: List<Button>,
+) {
+  expect (Chord(a) == Chord(b)) == (Set.of(a) == Set.of(b))
+  expect Set.of(Chord(a).symbols) == Set.of(a)
+}
+
+test "a chord prints its symbols in order of rank" {
+  expect "{Chord<Button>([:punch, :down, :punch])}" == "down+punch"
+  expect "{Chord<Button>([])}" == "()"
+}
+
+test "numbers, characters and texts are symbols already" {
+  expect Chord<Int>([3, -1, 3]).symbols == [-1, 3]
+  expect Chord<u8>([3, 1]).symbols == [1, 3]
+  expect Chord<u16>([3, 1]).symbols == [1, 3]
+  expect Chord<u32>([3, 1]).symbols == [1, 3]
+  expect Chord<Char>(['b', 'a']).symbols == ['a', 'b']
+  expect Chord<Text>(["x", "ctrl"]).symbols == ["ctrl", "x"]
+}
+
+type Shift = left | right
+
+Shift is Symbol {
+  fn rank(self) -> Int { 0 }
+}
+
+test "a tie between ranks is caught" {
+  sim.allow_panics(1)
+  expect tasks.isolated(() => Chord<Shift>([:left, :right])) fails tasks.StopReport { .. }
+}
