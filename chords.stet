@@ -2,4 +2,4 @@
 
 pub module
 
-part src/chord
+part src/chord, src/mode, src/trie

@@ -1,0 +1,32 @@
+// Tests of the package's private parts. Those in tests/ see only what a user would.
+
+type Digit = Int where 0 <= it <= 1
+
+fn chords_of(digits: [Digit]) -> List<Chord<Int>> { digits.map(digit => Chord<Int>([digit])) }
+
+test "the trie agrees with a search of the list" (
+  sequences: List<List<Digit>>,
+  digits: List<Digit>,
+) {
+  var mode = Mode<Int, ()>("mode")
+  for sequence in sequences {
+    is_new = not mode.bindings.any(binding => binding.steps == chords_of(sequence))
+    is_bound = {
+      mode.bind(sequence.map(digit => [digit]), ())
+      true
+    } catch _ {
+      false
+    }
+
+    expect is_bound == (is_new and not sequence.is_empty())
+  }
+
+  bound = mode.bindings.map(binding => binding.steps)
+  for size in 0..=digits.size {
+    input = chords_of(digits[..size])
+    found = mode.trie.look_up(input)
+    matches = bound.filter(steps => input.starts_with(steps))
+    expect found.longest.map(at => bound[at]) == matches.max_by(steps => steps.size)
+    expect found.can_grow == bound.any(steps => steps.size > size and steps.starts_with(input))
+  }
+}
