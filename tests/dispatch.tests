@@ -1,0 +1,60 @@
+import chords { Chord, Dispatcher, Output }
+import ./helpers { flushed, mode_of, typed }
+
+// What the input leads to at once, and then, after a bar, what a flush adds.
+fn in_one_mode(sequences: [Str], input: Str) -> Text {
+  var keys = Dispatcher([mode_of("m", sequences)])
+  "{typed(edit keys, input)}|{flushed(edit keys)}"
+}
+
+test in_one_mode {
+  // A chord matches only the very same set.
+  ["^s"], "s^"                       => "m(^s)|"
+  ["^s"], "s ^ ^st"                  => "s ^ ^+s+t|"
+
+  // A binding that begins a longer one waits.
+  ["g", "g g"], "g"                  => "|m(g)"
+  ["g", "g g"], "g g g"              => "m(g g)|m(g)"
+  ["g", "g g"], "g x"                => "m(g) x|"
+
+  // A failed sequence gives its longest match, and the rest is tried again.
+  ["a b c"], "a b x"                 => "a b x|"
+  ["a a b"], "a a a b"               => "a m(a a b)|"
+  ["a", "a b", "a b c d"], "a b c x" => "m(a b) c x|"
+  ["a b c", "b d"], "a b d"          => "a m(b d)|"
+  ["a b c", "b"], "a b"              => "|a m(b)"
+}
+
+fn in_two_modes(lower: [Str], upper: [Str], input: Str) -> Text {
+  var keys = Dispatcher([mode_of("lower", lower), mode_of("upper", upper)])
+  "{typed(edit keys, input)}|{flushed(edit keys)}"
+}
+
+test in_two_modes {
+  // The upper mode wins a tie, and the rest falls through.
+  ["a", "b"], ["a"], "a b c"     => "upper(a) lower(b) c|"
+
+  // Modes can share a prefix.
+  ["x a"], ["x b"], "x a x b"    => "lower(x a) upper(x b)|"
+
+  // A short binding doesn't wait for a longer one below it.
+  ["g g"], ["g"], "g g"          => "upper(g) upper(g)|"
+  ["a b"], ["a", "a b c"], "a b" => "|upper(a) b"
+
+  // It does wait for a longer one above it.
+  ["g"], ["g g"], "g"            => "|lower(g)"
+  ["g"], ["g g"], "g g g x"      => "upper(g g) lower(g) x|"
+}
+
+test "with no modes, everything is handed back" {
+  var keys = Dispatcher<Char, Text>([])
+  expect typed(edit keys, "a b") == "a b"
+}
+
+test "a command comes with the chords that it consumed, and the rest stay pending" {
+  var keys = Dispatcher([mode_of("m", ["a", "a b", "c d"])])
+  var outputs = List<Output<Char, Text>>()
+  for key in ['a', 'c'] { keys.feed([key], output => outputs.push(output)) }
+  expect outputs == [:fired("m(a)", [Chord<Char>(['a'])])]
+  expect keys.pending == [Chord<Char>(['c'])]
+}
