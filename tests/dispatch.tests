@@ -3,7 +3,7 @@ import ./helpers { flushed, mode_of, typed }
 
 // What the input leads to at once, and then, after a bar, what a flush adds.
 fn in_one_mode(sequences: [Str], input: Str) -> Text {
-  var keys = Dispatcher([mode_of("m", sequences)])
+  var keys = Dispatcher([mode_of("m", sequences)], 1s)
   "{typed(edit keys, input)}|{flushed(edit keys)}"
 }
 
@@ -26,7 +26,7 @@ test in_one_mode {
 }
 
 fn in_two_modes(lower: [Str], upper: [Str], input: Str) -> Text {
-  var keys = Dispatcher([mode_of("lower", lower), mode_of("upper", upper)])
+  var keys = Dispatcher([mode_of("lower", lower), mode_of("upper", upper)], 1s)
   "{typed(edit keys, input)}|{flushed(edit keys)}"
 }
 
@@ -47,14 +47,14 @@ test in_two_modes {
 }
 
 test "with no modes, everything is handed back" {
-  var keys = Dispatcher<Char, Text>([])
+  var keys = Dispatcher<Char, Text>([], 1s)
   expect typed(edit keys, "a b") == "a b"
 }
 
 test "a command comes with the chords that it consumed, and the rest stay pending" {
-  var keys = Dispatcher([mode_of("m", ["a", "a b", "c d"])])
+  var keys = Dispatcher([mode_of("m", ["a", "a b", "c d"])], 1s)
   var outputs = List<Output<Char, Text>>()
-  for key in ['a', 'c'] { keys.feed([key], output => outputs.push(output)) }
+  for key in ['a', 'c'] { keys.feed([key], 0s, output => outputs.push(output)) }
   expect outputs == [:fired("m(a)", [Chord<Char>(['a'])])]
   expect keys.pending == [Chord<Char>(['c'])]
 }

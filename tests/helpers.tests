@@ -20,9 +20,18 @@ pub fn shown(output: Output<Char, Text>) -> Text {
   }
 }
 
-pub fn typed(edit keys: Keys, text: Str) -> Text {
+pub fn typed(edit keys: Keys, text: Str, now: Duration = 0s) -> Text {
   var outputs = List<Text>()
-  for symbols in steps_of(text) { keys.feed(symbols, output => outputs.push(shown(output))) }
+  for symbols in steps_of(text) {
+    keys.feed(symbols, now, output => outputs.push(shown(output)))
+  }
+
+  outputs.join(" ")
+}
+
+pub fn ticked(edit keys: Keys, now: Duration) -> Text {
+  var outputs = List<Text>()
+  keys.tick(now, output => outputs.push(shown(output)))
   outputs.join(" ")
 }
 

@@ -1,0 +1,52 @@
+import chords { Dispatcher, Timeout }
+import ./helpers { Keys, mode_of, ticked, typed }
+
+fn keys_with(sequences: [Str], timeout: Timeout = 1s) -> Keys {
+  Dispatcher([mode_of("m", sequences)], timeout)
+}
+
+test "the shorter binding fires at the deadline, and not before" {
+  var keys = keys_with(["g", "g g"])
+  expect keys.deadline() is none
+  expect typed(edit keys, "g", 5s) == ""
+  expect keys.deadline() == 6s
+  expect ticked(edit keys, 6s - 1us) == ""
+  expect ticked(edit keys, 6s) == "m(g)"
+  expect keys.deadline() is none
+  expect ticked(edit keys, 7s) == ""
+}
+
+test "a late step starts afresh, even if nobody called tick" {
+  var keys = keys_with(["g", "g g"])
+  expect typed(edit keys, "g", 0s) == ""
+  expect typed(edit keys, "g", 1s) == "m(g)"
+  expect typed(edit keys, "g", 2s - 1us) == "m(g g)"
+}
+
+test "each step gets the whole timeout" {
+  var keys = keys_with(["a b c"])
+  expect typed(edit keys, "a", 0ms) == ""
+  expect typed(edit keys, "b", 900ms) == ""
+  expect typed(edit keys, "c", 1800ms) == "m(a b c)"
+}
+
+test "one timeout resolves all of a half-typed sequence" {
+  var keys = keys_with(["a b c d", "b", "c c"])
+  expect typed(edit keys, "a b c") == ""
+  expect ticked(edit keys, 1s) == "a m(b) c"
+}
+
+test "a time that goes backward times nothing out, and one stray time does no lasting harm" {
+  var keys = keys_with(["a b c"])
+  expect typed(edit keys, "a", 1000h) == ""
+  expect typed(edit keys, "b", -5s) == ""
+  expect ticked(edit keys, -4s) == "a b"
+}
+
+test "a huge timeout doesn't overflow" {
+  var keys = keys_with(["a b"], Duration.from_ms(Int.max_value()))
+  expect typed(edit keys, "a", 1h) == ""
+  expect typed(edit keys, "b", 1_000_000h) == "m(a b)"
+}
+
+expect Timeout.of(0s) is none
