@@ -54,7 +54,10 @@ test "with no modes, everything is handed back" {
 test "a command comes with the chords that it consumed, and the rest stay pending" {
   var keys = Dispatcher([mode_of("m", ["a", "a b", "c d"])], 1s)
   var outputs = List<Output<Char, Text>>()
-  for key in ['a', 'c'] { keys.feed([key], 0s, output => outputs.push(output)) }
+  for key in ['a', 'c'] {
+    keys.feed([key], 0s, (output, edit _) => outputs.push(output))
+  }
+
   expect outputs == [:fired("m(a)", [Chord<Char>(['a'])])]
   expect keys.pending == [Chord<Char>(['c'])]
 }

@@ -23,7 +23,7 @@ pub fn shown(output: Output<Char, Text>) -> Text {
 pub fn typed(edit keys: Keys, text: Str, now: Duration = 0s) -> Text {
   var outputs = List<Text>()
   for symbols in steps_of(text) {
-    keys.feed(symbols, now, output => outputs.push(shown(output)))
+    keys.feed(symbols, now, (output, edit _) => outputs.push(shown(output)))
   }
 
   outputs.join(" ")
@@ -31,12 +31,12 @@ pub fn typed(edit keys: Keys, text: Str, now: Duration = 0s) -> Text {
 
 pub fn ticked(edit keys: Keys, now: Duration) -> Text {
   var outputs = List<Text>()
-  keys.tick(now, output => outputs.push(shown(output)))
+  keys.tick(now, (output, edit _) => outputs.push(shown(output)))
   outputs.join(" ")
 }
 
 pub fn flushed(edit keys: Keys) -> Text {
   var outputs = List<Text>()
-  keys.flush(output => outputs.push(shown(output)))
+  keys.flush((output, edit _) => outputs.push(shown(output)))
   outputs.join(" ")
 }

@@ -1,0 +1,63 @@
+import chords { Dispatcher, Mode, Output }
+import ./helpers { mode_of, shown, steps_of, typed }
+
+fn normal_mode() -> Mode<Char, Text> { mode_of("normal", ["i", "i w w", "x"]) }
+
+fn insert_mode() -> Mode<Char, Text> { mode_of("insert", ["q", "w x"]) }
+
+// Records an output. `i` switches to insert mode, and `q` switches back.
+fn handle(edit log: List<Text>, output: Output<Char, Text>, edit modes: List<Mode<Char, Text>>) {
+  log.push(shown(output))
+  if output is :fired("normal(i)", _) { modes = [insert_mode()] }
+  if output is :fired("insert(q)", _) { modes = [normal_mode()] }
+}
+
+fn edited(input: Str) -> Text {
+  var keys = Dispatcher([normal_mode()], 1s), log = List<Text>()
+  for symbols in steps_of(input) {
+    keys.feed(symbols, 0s, (output, edit modes) => handle(edit log, output, edit modes))
+  }
+
+  "{log.join(" ")}, pending {keys.pending}"
+}
+
+// `i` has to wait, so it fires after later input has arrived. That input is still for the new mode.
+test edited {
+  "i x"     => "normal(i) x, pending []"
+  "i w x"   => "normal(i) insert(w x), pending []"
+  "i w w"   => "normal(i w w), pending []"
+  "i w q x" => "normal(i) w insert(q) normal(x), pending []"
+  "i q i"   => "normal(i) insert(q), pending [i]"
+}
+
+test "a command that fires by timeout changes the modes for the step that came late" {
+  var keys = Dispatcher([normal_mode()], 1s), log = List<Text>()
+  expect typed(edit keys, "i") == ""
+  keys.feed(['x'], 1s, (output, edit modes) => handle(edit log, output, edit modes))
+  expect log == ["normal(i)", "x"]
+}
+
+test "a change from outside resolves pending input in the old modes, and then applies" {
+  var keys = Dispatcher([normal_mode()], 1s), log = List<Text>()
+  expect typed(edit keys, "i w") == ""
+  keys.change_modes(
+    (edit modes) => modes.push(mode_of("dialog", ["i", "w"])),
+    (output, edit modes) => handle(edit log, output, edit modes),
+  )
+
+  expect log == ["normal(i)", "w"]
+  expect keys.pending.is_empty()
+  expect keys.modes.map(mode => mode.name) == ["insert", "dialog"]
+  expect typed(edit keys, "w") == "dialog(w)"
+}
+
+test "a change that fails loses no input" {
+  var keys = Dispatcher([normal_mode()], 1s), log = List<Text>()
+  expect typed(edit keys, "i w") == ""
+  expect keys.change_modes(
+    (edit modes) => modes[0].bind([['x']], "again"),
+    (output, edit _) => log.push(shown(output)),
+  ) fails :already_bound
+
+  expect log == ["normal(i)", "w"]
+}
