@@ -2,4 +2,4 @@
 
 pub module
 
-part src/chord, src/mode, src/trie, src/layers, src/dispatcher
+part src/chord, src/mode, src/trie, src/layers, src/dispatcher, src/shadowing

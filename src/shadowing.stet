@@ -1,0 +1,50 @@
+part of chords
+
+// A binding, with its mode's name and that mode's position in the stack. The bottom layer is 0.
+pub data LayeredBinding<S: Symbol, C: Copy + Owned> {
+  layer: Size,
+  mode: Text,
+  binding: Binding<S, C>,
+}
+
+// `hidden` can never fire. If its sequence is typed, the command that fires first is `hidden_by`.
+pub data Shadow<S: Symbol, C: Copy + Owned> {
+  hidden: LayeredBinding<S, C>,
+  hidden_by: LayeredBinding<S, C>,
+}
+
+LayeredBinding<S: Symbol + Shown, C: Copy + Owned + Shown> is Shown {
+  fn text(self) -> Text {
+    steps = @binding.steps.map(chord => "{chord}").join(" ")
+    "{steps} ({@binding.command}, in {@mode})"
+  }
+}
+
+Shadow<S: Symbol + Shown, C: Copy + Owned + Shown> is Shown {
+  fn text(self) -> Text { "{@hidden} is hidden by {@hidden_by}" }
+}
+
+// Lists the bindings that can never fire in this stack, from the bottom mode up. A binding is
+// hidden when a higher mode binds its sequence, or the start of it.
+pub fn shadows<S: Symbol, C: Copy + Owned>(modes: [Mode<S, C>]) -> List<Shadow<S, C>> {
+  var report = List<Shadow<S, C>>()
+  for layer, mode in modes {
+    for index, binding in mode.bindings {
+      // The report asks what dispatch would do, so that the two can't drift apart.
+      if decide(modes, binding.steps, may_wait: false) is :fire(winner) and winner.layer != layer {
+        hidden = binding_at(modes, Place { layer, index })
+        report.push(Shadow { hidden, hidden_by: binding_at(modes, winner) })
+      }
+    }
+  }
+
+  report
+}
+
+fn binding_at<S: Symbol, C: Copy + Owned>(
+  modes: [Mode<S, C>],
+  place: Place,
+) -> LayeredBinding<S, C> {
+  mode = modes[place.layer]
+  LayeredBinding { layer: place.layer, mode: mode.name, binding: mode.bindings[place.index] }
+}
