@@ -1,0 +1,63 @@
+// Runs the package at sizes far beyond a real keymap's, checks the totals and prints the times.
+import chords { Dispatcher, Mode, Output, shadows }
+import random
+
+type Totals { commands: Int = 0, consumed: Int = 0, unused: Int = 0 }
+
+fn Totals.add(edit self, output: Output<Int, Int>) {
+  match output {
+    :fired(_, steps) => {
+      @commands += 1
+      @consumed += steps.size
+    }
+    :unused(_) => @unused += 1
+  }
+}
+
+fn dispatched(take modes: List<Mode<Int, Int>>, input: [Int]) -> Totals {
+  var keys = Dispatcher(modes, timeout: 1s), totals = Totals {}
+  for symbol in input {
+    keys.feed([symbol], 0s, (output, edit _) => totals.add(output))
+  }
+
+  keys.flush((output, edit _) => totals.add(output))
+  if totals.consumed + totals.unused != input.size { panic("input was lost or doubled") }
+  totals
+}
+
+// Four modes bind the same 50,000 sequences of three steps, so the top one hides all the rest.
+fn many_bindings() {
+  var start = Clock.monotonic(), modes = List<Mode<Int, Int>>()
+  for layer in 0..4 {
+    var mode = Mode<Int, Int>("layer {layer}")
+    for n in 0..50_000 { mode.bind([[n / 2500], [n / 50 % 50], [n % 50]], n) }
+    modes.push(mode)
+  }
+
+  Console.print("200,000 bindings added in {Clock.monotonic() - start}")
+
+  start = Clock.monotonic()
+  if shadows(modes).size != 150_000 { panic("the report has the wrong size") }
+  Console.print("150,000 shadows reported in {Clock.monotonic() - start}")
+
+  var rng = random.new(1)
+  input = List.filled_by(1_000_000, _ => rng.below(60))
+  start = Clock.monotonic()
+  totals = dispatched(modes, input)
+  Console.print("1,000,000 chords fired {totals.commands} commands in {Clock.monotonic() - start}")
+}
+
+// The worst case: a long binding that keeps failing at its last step.
+fn long_binding() {
+  var mode = Mode<Int, Int>("long")
+  mode.bind(List.filled(999, [0].list()) + [[1].list()], 0)
+  start = Clock.monotonic()
+  totals = dispatched([mode], List.filled(10_000, 0) + [1])
+  if totals.commands != 1 or totals.consumed != 1000 { panic("the long binding didn't fire once") }
+  Console.print("10,000 chords against a binding of 1,000 steps in {Clock.monotonic() - start}")
+}
+
+fn main() {
+  many_bindings()
+  long_binding()
+}
