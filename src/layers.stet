@@ -15,7 +15,7 @@ fn decide<S: Symbol, C: Copy + Owned>(
   may_wait: Bool,
 ) -> Decision {
   for layer, mode in reverse modes {
-    found = mode.trie.look_up(input)
+    found = mode.look_up(input)
     if may_wait and found.can_grow { return :wait }
     if found.longest is some(index) { return :fire(Place { layer, index }) }
   }

@@ -3,39 +3,124 @@ part of chords
 // An index of a mode's sequences, so that a lookup doesn't depend on how many there are. The root
 // is the first node. The nodes are in one list so that a long sequence needs no deep recursion.
 type Trie<S: Symbol> { nodes: List<Node<S>> }
+  claim @nodes.size > 0 and @nodes[0].path.size == 0
+  // Each edge adds its chord to the path.
+  claim every node in @nodes {
+    every chord, child in node.children {
+      child < @nodes.size and @nodes[child].path == node.path + [chord]
+    }
+  }
+  // No edge is missing, and no two nodes have the same path.
+  claim every i, node in @nodes {
+    every j, other in @nodes {
+      if i != j and node.path.is_prefix_of(other.path) {
+        node.path.size < other.path.size and node.children.has(other.path[node.path.size])
+      }
+    }
+  }
 
-// `binding` is the position in the mode of the binding that ends here.
-type Node<S: Symbol> { children: Map<Chord<S>, Size> = Map(), binding: Size? = none }
+// `binding` is the position in the mode of the binding that ends here, and `path` is the chords
+// that lead here from the root.
+type Node<S: Symbol> {
+  children: Map<Chord<S>, Size> = Map(),
+  binding: Size? = none,
+  path: ProofOnly<List<Chord<S>>>,
+}
 
 // What a mode makes of some input. `longest` is its longest binding that the input starts with, and
 // `can_grow` says whether it has a longer binding that starts with all of the input.
 type Lookup { longest: Size?, can_grow: Bool }
 
-fn Trie.new() -> Trie<S> { Trie { nodes: [Node {}] } }
+fn Trie.new() -> Trie<S> { Trie { nodes: [Node { path: proof_only([]) }] } }
 
 fn Trie.add(edit self, steps: [Chord<S>], binding: Size) {
-  var node: Size = 0
-  for step in steps {
-    unused = @nodes.size
-    node = @nodes[node].children.get_or_insert(step, unused)
-    if node == unused { @nodes.push(Node {}) }
-  }
-
+  node = @node_for(steps)
   @nodes[node].binding = binding
 }
 
-fn Trie.has(self, steps: [Chord<S>]) -> Bool {
+// Returns a node's child, which is added if it's new.
+fn Trie.child(edit self, parent: Size, chord: Chord<S>) -> Size {
+  proved require parent < @nodes.size
+
+  claim result < @nodes.size and @nodes[result].path == (old @nodes)[parent].path + [chord]
+  claim @grew_toward(old self, @nodes[result].path)
+
+  if @nodes[parent].children.get(chord) is some(existing) { return existing }
+  child = @nodes.size
+  @nodes.push(Node { path: proof_only(@nodes[parent].path + [chord]) })
+  @nodes[parent].children[chord] = child
+  child
+}
+
+// Returns the node for a sequence, which is added if it's new.
+fn Trie.node_for(edit self, steps: [Chord<S>]) -> Size {
+  claim result < @nodes.size and @nodes[result].path == steps
+  claim @grew_toward(old self, steps)
+
   var node: Size = 0
-  for step in steps { node = @nodes[node].children.get(step) else return false }
+  for at, step in steps {
+    invariant node < @nodes.size and @nodes[node].path == steps[..at]
+    invariant @grew_toward(old self, steps)
+
+    node = @child(node, step)
+  }
+
+  node
+}
+
+fn Trie.has(self, steps: [Chord<S>]) -> Bool {
+  claim result == any node in @nodes { node.path == steps and node.binding is not none }
+
+  var node: Size = 0
+  for at, step in steps {
+    invariant node < @nodes.size and @nodes[node].path == steps[..at]
+
+    node = @nodes[node].children.get(step) else return false
+  }
+
   @nodes[node].binding is not none
 }
 
 fn Trie.look_up(self, input: [Chord<S>]) -> Lookup {
-  var node: Size = 0, longest: Size? = none
-  for chord in input {
+  claim result.can_grow == any node in @nodes {
+    input.size < node.path.size and input.is_prefix_of(node.path)
+  }
+
+  claim @is_last_binding_on(input, result.longest)
+
+  var node: Size = 0, longest = @nodes[0].binding
+  for at, chord in input {
+    invariant node < @nodes.size and @nodes[node].path == input[..at]
+    invariant @is_last_binding_on(input[..at], longest)
+
     node = @nodes[node].children.get(chord) else return Lookup { longest, can_grow: false }
     longest = @nodes[node].binding else longest
   }
 
   Lookup { longest, can_grow: not @nodes[node].children.is_empty() }
+}
+
+// The only change since `before` is new nodes, with no bindings, on the way to `steps`.
+spec fn Trie.grew_toward(self, before: Trie<S>, steps: [Chord<S>]) -> Bool {
+  before.nodes.size <= @nodes.size and every at, node in @nodes {
+    if at < before.nodes.size {
+      node.path == before.nodes[at].path and node.binding == before.nodes[at].binding
+    } else {
+      node.path.is_prefix_of(steps) and node.binding is none
+    }
+  }
+}
+
+// Whether `binding` is the last one on the way to `input`, or is none and there aren't any.
+spec fn Trie.is_last_binding_on(self, input: [Chord<S>], binding: Size?) -> Bool {
+  any last in @nodes {
+    last.path.is_prefix_of(input)
+      and last.binding == binding
+      and (binding is not none or last.path.size == 0)
+      and every node in @nodes {
+        if node.path.is_prefix_of(input) and node.binding is not none {
+          node.path.size <= last.path.size
+        }
+      }
+  }
 }
