@@ -21,6 +21,12 @@ pub type Dispatcher<S: Symbol, C: Copy + Owned> {
   pub readonly pending: List<Chord<S>>,
   last_fed_at: Duration,
 }
+  // Input only waits for a binding that could still fire.
+  claim @pending.is_empty() or can_continue(@modes, @pending)
+  // It never outgrows the longest binding.
+  claim @pending.is_empty() or any mode in @modes {
+    any binding in mode.bindings { @pending.size < binding.steps.size }
+  }
 
 pub fn Dispatcher.new(take modes: List<Mode<S, C>>, timeout: Timeout) -> Dispatcher<S, C> {
   Dispatcher { modes, timeout, pending: [], last_fed_at: 0s }
@@ -34,12 +40,17 @@ pub fn Dispatcher.feed(
   now: Duration,
   handle: fn(Output<S, C>, edit List<Mode<S, C>>),
 ) {
+  claim @pending.is_empty() or @deadline() == now + @timeout
+
+  // A chord that comes late never continues the input before it.
+  claim if (old self).deadline() is some(deadline) and now >= deadline {
+    @pending.is_empty() or @pending == [Chord(symbols)]
+  }
+
   @tick(now, handle)
   @last_fed_at = now
   @pending.push(Chord(symbols))
-  while next_output(@modes, edit @pending, may_wait: true) is some(output) {
-    handle(output, edit @modes)
-  }
+  resolve(edit @modes, edit @pending, may_wait: true, handle)
 }
 
 // When the pending input times out, or none if there isn't any. Call `tick` then.
@@ -49,14 +60,20 @@ pub fn Dispatcher.deadline(self) -> Duration? {
 
 // Flushes if the deadline has come, and otherwise does nothing.
 pub fn Dispatcher.tick(edit self, now: Duration, handle: fn(Output<S, C>, edit List<Mode<S, C>>)) {
+  claim if (old self).deadline() is some(deadline) and now >= deadline {
+    @pending.is_empty()
+  } else {
+    identical(self, old self)
+  }
+
   if @deadline() is some(deadline) and now >= deadline { @flush(handle) }
 }
 
 // Resolves all of the pending input now, as if no more will come.
 pub fn Dispatcher.flush(edit self, handle: fn(Output<S, C>, edit List<Mode<S, C>>)) {
-  while next_output(@modes, edit @pending, may_wait: false) is some(output) {
-    handle(output, edit @modes)
-  }
+  claim @pending.is_empty()
+
+  resolve(edit @modes, edit @pending, may_wait: false, handle)
 }
 
 // Changes the modes from outside a handler, as when a dialog opens. It flushes first, since what's
@@ -66,8 +83,26 @@ pub fn Dispatcher.change_modes<S: Symbol, C: Copy + Owned, E>(
   change: fn(edit List<Mode<S, C>>) fails E,
   handle: fn(Output<S, C>, edit List<Mode<S, C>>),
 ) fails E {
+  claim @pending.is_empty()
+
   @flush(handle)
   change(edit @modes)
+}
+
+// Delivers outputs until the pending input is used up or has to wait.
+fn resolve<S: Symbol, C: Copy + Owned>(
+  edit modes: List<Mode<S, C>>,
+  edit pending: List<Chord<S>>,
+  may_wait: Bool,
+  handle: fn(Output<S, C>, edit List<Mode<S, C>>),
+) {
+  claim pending.is_empty() or (may_wait and can_continue(modes, pending))
+
+  while next_output(modes, edit pending, may_wait) is some(output) {
+    decreases pending.size
+
+    handle(output, edit modes)
+  }
 }
 
 // Takes one output's chords from the front of `pending`. Returns none if it's empty or has to wait.
@@ -76,6 +111,16 @@ fn next_output<S: Symbol, C: Copy + Owned>(
   edit pending: List<Chord<S>>,
   may_wait: Bool,
 ) -> Output<S, C>? {
+  claim (result is none)
+    == ((old pending).is_empty() or (may_wait and can_continue(modes, old pending)))
+  claim if result is some(output) {
+    output.chords() + pending == old pending
+      and pending.size < old pending.size
+      and is_next_output(modes, old pending, output)
+  } else {
+    pending == old pending
+  }
+
   if pending.is_empty() { return none }
 
   match decide(modes, pending, may_wait) {
@@ -87,5 +132,30 @@ fn next_output<S: Symbol, C: Copy + Owned>(
     }
     // Only the first chord is given up, since another binding may start at the second.
     :hand_back => :unused(pending.remove(0))
+  }
+}
+
+pub spec fn Output.chords(self) -> [Chord<S>] {
+  match self {
+    :fired(_, consumed) => consumed
+    :unused(chord) => [chord]
+  }
+}
+
+// Whether the output is the input's best match, or is a chord that starts no match.
+pub spec fn is_next_output<S: Symbol, C: Copy + Owned>(
+  modes: [Mode<S, C>],
+  input: [Chord<S>],
+  output: Output<S, C>,
+) -> Bool {
+  match output {
+    :fired(command, consumed) => any layer, mode in modes {
+      any index, binding in mode.bindings {
+        is_best_match(modes, layer, index, input)
+          and binding.steps == consumed
+          and identical(binding.command, command)
+      }
+    }
+    :unused(_) => every mode in modes { not mode.matches(input) }
   }
 }

@@ -14,6 +14,12 @@ fn decide<S: Symbol, C: Copy + Owned>(
   input: [Chord<S>],
   may_wait: Bool,
 ) -> Decision {
+  claim (result is :wait) == (may_wait and can_continue(modes, input))
+  claim if result is :fire(place) { is_best_match(modes, place.layer, place.index, input) }
+  claim if result is :hand_back {
+    every mode in modes { not mode.matches(input) }
+  }
+
   for layer, mode in reverse modes {
     found = mode.look_up(input)
     if may_wait and found.can_grow { return :wait }
@@ -21,4 +27,39 @@ fn decide<S: Symbol, C: Copy + Owned>(
   }
 
   :hand_back
+}
+
+// Whether a mode above this layer binds the sequence, or the start of it.
+pub spec fn is_hidden<S: Symbol, C: Copy + Owned>(
+  modes: [Mode<S, C>],
+  layer: Int,
+  steps: [Chord<S>],
+) -> Bool {
+  any higher, mode in modes { higher > layer and mode.matches(steps) }
+}
+
+// Whether the input is the start of a longer binding that isn't hidden.
+pub spec fn can_continue<S: Symbol, C: Copy + Owned>(
+  modes: [Mode<S, C>],
+  input: [Chord<S>],
+) -> Bool {
+  any layer, mode in modes {
+    any binding in mode.bindings {
+      input.size < binding.steps.size
+        and input.is_prefix_of(binding.steps)
+        and not is_hidden(modes, layer, binding.steps)
+    }
+  }
+}
+
+// Whether a binding is the input's longest match in the highest mode that has one.
+pub spec fn is_best_match<S: Symbol, C: Copy + Owned>(
+  modes: [Mode<S, C>],
+  layer: Int,
+  index: Int,
+  input: [Chord<S>],
+) -> Bool {
+  0 <= layer < modes.size
+    and modes[layer].is_longest_match(index, input)
+    and not is_hidden(modes, layer, input)
 }
