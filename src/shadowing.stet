@@ -27,6 +27,13 @@ Shadow<S: Symbol + Shown, C: Copy + Owned + Shown> is Shown {
 // Lists the bindings that can never fire in this stack, from the bottom mode up. A binding is
 // hidden when a higher mode binds its sequence, or the start of it.
 pub fn shadows<S: Symbol, C: Copy + Owned>(modes: [Mode<S, C>]) -> List<Shadow<S, C>> {
+  claim every shadow in result { is_true_shadow(modes, shadow) }
+  claim every layer, mode in modes {
+    every binding in mode.bindings {
+      if is_hidden(modes, layer, binding.steps) { is_reported(result, layer, binding) }
+    }
+  }
+
   var report = List<Shadow<S, C>>()
   for layer, mode in modes {
     for index, binding in mode.bindings {
@@ -47,4 +54,36 @@ fn binding_at<S: Symbol, C: Copy + Owned>(
 ) -> LayeredBinding<S, C> {
   mode = modes[place.layer]
   LayeredBinding { layer: place.layer, mode: mode.name, binding: mode.bindings[place.index] }
+}
+
+pub spec fn is_reported<S: Symbol, C: Copy + Owned>(
+  report: [Shadow<S, C>],
+  layer: Int,
+  binding: Binding<S, C>,
+) -> Bool {
+  any shadow in report {
+    shadow.hidden.layer == layer and identical(shadow.hidden.binding, binding)
+  }
+}
+
+// Whether one binding of the stack is hidden, and the other is the best match for its sequence.
+pub spec fn is_true_shadow<S: Symbol, C: Copy + Owned>(
+  modes: [Mode<S, C>],
+  shadow: Shadow<S, C>,
+) -> Bool {
+  steps = shadow.hidden.binding.steps
+  winner = shadow.hidden_by
+
+  shadow.hidden.is_in(modes)
+    and is_hidden(modes, shadow.hidden.layer, steps)
+    and winner.is_in(modes)
+    and any index, binding in modes[winner.layer].bindings {
+      identical(binding, winner.binding) and is_best_match(modes, winner.layer, index, steps)
+    }
+}
+
+pub spec fn LayeredBinding.is_in(self, modes: [Mode<S, C>]) -> Bool {
+  @layer < modes.size
+    and modes[@layer].name == @mode
+    and any binding in modes[@layer].bindings { identical(binding, @binding) }
 }
