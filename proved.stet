@@ -178,3 +178,12 @@ pub proof fn hidden_never_fires(modes: Modes, layer: Size, index: Size, input: [
 
   claim not is_reported(shadows(modes), layer, modes[layer].bindings[index])
 }
+
+// Neither order nor repeats matter to a chord, and nothing else is ignored.
+pub proof fn chords_are_sets(a: [Int], b: [Int]) {
+  claim (Chord(a) == Chord(b)) == every symbol: Int { a.has(symbol) == b.has(symbol) }
+
+  if every symbol: Int { a.has(symbol) == b.has(symbol) } {
+    same_members_sorted(Chord(a).symbols, Chord(b).symbols, (x, y) => x < y)
+  }
+}

@@ -46,6 +46,9 @@ Chord<S: Symbol + Shown> is Shown {
 
 // The order of the symbols doesn't matter, and nor do repeats.
 pub fn Chord.new(symbols: [S]) -> Chord<S> {
+  claim every symbol: S { result.symbols.has(symbol) == symbols.has(symbol) }
+  claim result.symbols.strictly_sorted((a, b) => a.rank() < b.rank())
+
   var ranked = symbols.sorted_by(symbol => symbol.rank())
   ranked.dedup()
 

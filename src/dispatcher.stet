@@ -55,6 +55,8 @@ pub fn Dispatcher.feed(
 
 // When the pending input times out, or none if there isn't any. Call `tick` then.
 pub fn Dispatcher.deadline(self) -> Duration? {
+  claim (result is none) == @pending.is_empty()
+
   if @pending.is_empty() { none } else { @last_fed_at + @timeout }
 }
 
