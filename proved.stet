@@ -51,7 +51,6 @@ fn first_output(modes: Modes, input: [List<Int>]) -> Output<Int, Int>? {
 
   var keys = Dispatcher(modes, 1s)
   for at, symbols in input {
-    invariant identical(keys.modes, modes) and keys.timeout == 1s
     invariant keys.pending == chords[..at] and (at == 0 or keys.deadline() == 1s)
 
     if first_fed(edit keys, symbols, 0s) is some(output) {
@@ -134,8 +133,6 @@ proof fn longer_match_is_hidden(
   claim steps.is_prefix_of(start) or is_hidden(modes, layer, start)
 
   if steps.size > start.size {
-    prove start.is_prefix_of(steps)
-    prove is_hidden(modes, layer, steps)
     prove every higher, mode in modes {
       every binding in mode.bindings {
         if higher > layer and binding.steps.is_prefix_of(steps) { is_hidden(modes, layer, start) }

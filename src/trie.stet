@@ -58,12 +58,7 @@ fn Trie.node_for(edit self, steps: [Chord<S>]) -> Size {
   claim @grew_toward(old self, steps)
 
   var node: Size = 0
-  for at, step in steps {
-    invariant node < @nodes.size and @nodes[node].path == steps[..at]
-    invariant @grew_toward(old self, steps)
-
-    node = @child(node, step)
-  }
+  for step in steps { node = @child(node, step) }
 
   node
 }
