@@ -21,3 +21,11 @@ SPEC.md leaves these open. Each says what the package does today.
 4. A flush leaves nothing pending.
 5. The shadowing report tells the truth. A binding that it names never fires, what it blames fires
    in its place, and every other binding fires when it's typed.
+
+## Other rules
+- Times may go backward or be negative. The deadline always follows the time given with the latest
+  chord, so one stray time does no lasting harm.
+- A deadline stops at the largest Duration, about 36,000 years, so a huge timeout means forever.
+- No mode blocks those below it wholesale. To shut them out, take them off the stack.
+- Modes' names needn't differ, and a mode may be stacked twice. The report also gives each layer.
+- The report lists hidden bindings from the bottom mode up, each mode's in the order they were bound.

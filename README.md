@@ -1,2 +1,103 @@
 # chords
-Turns chords and sequences of any input symbol into commands. SPEC.md says what it's for.
+A Stet package that turns chords and sequences of any input symbol into commands, such as an
+editor's shortcuts or a fighting game's combos. It has layered modes, timeouts and a shadowing
+report, and hands back unused input in order. It reads no clock and uses no ports.
+
+Add it to your project with `stet add PATH/TO/chords local/chords`.
+
+```stet
+import local/chords { Dispatcher, Mode, Output, Symbol, shadows }
+
+type Key = ctrl | g | s | x
+type Command = save | go | go_to_top
+
+// Ranks put a chord's symbols in order. Int, u8, u16, u32, Char and Text are symbols already.
+Key is Symbol { fn rank(self) -> Int { Int(self) } }
+
+fn show(output: Output<Key, Command>) {
+  match output {
+    :fired(command, _) => Console.print("run {command}")
+    :unused(chord) => Console.print("pass on {chord}")
+  }
+}
+
+fn main() {
+  var base = Mode<Key, Command>("base")
+  base.bind([[:ctrl, :s]], :save)  // One step, which is a chord of two keys.
+  base.bind([[:g]], :go)
+  base.bind([[:g], [:g]], :go_to_top)  // Two steps.
+
+  var keys = Dispatcher([base], timeout: 500ms)
+  keys.feed([:s, :ctrl], 0ms, (output, edit _) => show(output))  // run save
+  keys.feed([:x], 100ms, (output, edit _) => show(output))  // pass on x
+  keys.feed([:g], 200ms, (output, edit _) => show(output))  // This waits, until 700ms.
+  keys.tick(700ms, (output, edit _) => show(output))  // run go
+
+  var quick = Mode<Key, Command>("quick")
+  quick.bind([[:g]], :go)
+  for shadow in shadows([base, quick]) { Console.print("{shadow}") }
+  // g (go, in base) is hidden by g (go, in quick)
+  // g g (go_to_top, in base) is hidden by g (go, in quick)
+}
+```
+demo/editor.stet is a modal editor, and demo/fighter.stet is a game loop.
+
+## Calls
+| Call | What it does |
+|-|-|
+| `mode.bind(steps, command)` | Adds a binding. It fails if there are no steps, or the mode already binds them. |
+| `Dispatcher(modes, timeout)` | Takes a list of modes, with the top layer last, and a timeout above zero. |
+| `feed(symbols, now, handle)` | Takes one chord. It first resolves any input that has timed out. |
+| `tick(now, handle)` | Flushes if the deadline has come. Call it each frame, or set a timer for `deadline()`. |
+| `flush(handle)` | Resolves all of the pending input, as if no more will come. |
+| `change_modes(change, handle)` | Flushes in the old modes, and then lets `change` edit the list of modes. |
+| `pending`, `modes`, `deadline()` | The chords that are waiting, the stack, and when the wait ends. |
+| `shadows(modes)` | Lists the bindings that can never fire in a stack, and what hides each. |
+
+`handle` is called with each output and the list of modes. If a command changes modes, edit that
+list, as in `(output, edit modes) => if output is :fired(:insert, _) { modes.push(insert_mode) }`.
+Input that followed the command then goes to the new modes, even if it had already arrived. A
+handler can't fail, so catch failures inside it.
+
+A time is a Duration since any start that you like, such as `Clock.monotonic() - start`.
+
+## How input is resolved
+- A chord is a set of symbols, and matches only the same set. It may be empty, as for a stick at
+  neutral. Deciding which presses count as together is up to you.
+- **A binding is hidden if a higher mode binds its sequence, or the start of it.** So an upper `g`
+  fires at once, and hides a lower `g g`. Otherwise modes share prefixes: an upper `x a` and a lower
+  `x b` both work, and so do an upper `g g` and a lower `g`.
+- Input waits while it's the start of a longer binding that isn't hidden. The timeout runs from the
+  latest chord, and a chord that comes exactly at the deadline is too late.
+- When the wait ends, the longest match in the highest mode that has one fires. If nothing matches,
+  the first chord is handed back. Either way, the rest is tried again.
+
+Each chord, and each output, costs at most one hash lookup per mode for each pending chord, however
+many bindings there are. With four modes of 50,000 bindings, a million chords took about 0.1 s.
+
+## What's proved
+- No input is lost, doubled or reordered. After any call, the chords given to the handler and then
+  those still pending are just those that were fed, however the handler changes the modes.
+- A flush leaves nothing pending, and nor does a tick at or after the deadline. An earlier tick
+  changes nothing. The deadline is one timeout after the latest chord.
+- Input only stays pending while a longer binding could still fire, so it's always shorter than the
+  longest binding in the stack. If a chord comes in time and could still lead to such a binding, the
+  wait goes on.
+- The step that picks each output follows the rules above, and never picks a binding that's in the
+  report.
+- The report names exactly the hidden bindings. Type a binding into a new dispatcher with no pause,
+  and flush: the first output is that binding if the report leaves it out, and otherwise is the one
+  that the report blames.
+- Two chords are equal just when they have the same symbols. `bind` fails only as described, and
+  then changes nothing.
+
+The laws about several calls are in proved.stet, and are proved with Int for symbols and commands.
+Claims about a call that takes a handler are proved for the handlers in this project. The proofs
+cover calls that return.
+
+**Only tested:** whole sessions of timeouts and mode changes are compared with a plain model. That's
+what checks which modes apply to which input, and that a late chord never completes an earlier
+sequence. The report's order and its printed text are also only tested.
+
+**Checked at run time:** a timeout that isn't above zero panics, and so does a chord with two
+different symbols of the same rank.

@@ -1,4 +1,8 @@
-// Turns chords and sequences of any input symbol into commands.
+// Turns chords and sequences of any input symbol into commands, with layered modes, timeouts and a
+// shadowing report. Input that no binding uses is handed back in order.
+//
+// Make your key or button type a `Symbol`, bind sequences in a `Mode`, and feed input to a
+// `Dispatcher` that holds a stack of modes. `shadows` lists the bindings that a stack hides.
 
 pub module
 
