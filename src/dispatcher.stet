@@ -27,8 +27,13 @@ pub type Dispatcher<S: Symbol, C: Copy + Owned> {
   claim @pending.is_empty() or any mode in @modes {
     any binding in mode.bindings { @pending.size < binding.steps.size }
   }
+  // The timeout stays the one that was given.
+  claim every method { @timeout == old @timeout }
 
 pub fn Dispatcher.new(take modes: List<Mode<S, C>>, timeout: Timeout) -> Dispatcher<S, C> {
+  claim identical(result.modes, old modes) and result.timeout == timeout
+  claim result.pending.is_empty()
+
   Dispatcher { modes, timeout, pending: [], last_fed_at: 0s }
 }
 

@@ -16,6 +16,14 @@ test "the shorter binding fires at the deadline, and not before" {
   expect ticked(edit keys, 7s) == ""
 }
 
+test "the wait is just the timeout that was given, however short or long" {
+  timeout = each(1us, 1ms, 16667us, 1500ms, 24h)
+  var keys = keys_with(["g", "g g"], timeout)
+  expect typed(edit keys, "g", 5s) == ""
+  expect ticked(edit keys, 5s + timeout - 1us) == ""
+  expect ticked(edit keys, 5s + timeout) == "m(g)"
+}
+
 test "a late step starts afresh, even if nobody called tick" {
   var keys = keys_with(["g", "g g"])
   expect typed(edit keys, "g", 0s) == ""
@@ -46,6 +54,7 @@ test "a time that goes backward times nothing out, and one stray time does no la
 test "a huge timeout doesn't overflow" {
   var keys = keys_with(["a b"], Duration.from_ms(Int.max_value()))
   expect typed(edit keys, "a", 1h) == ""
+  expect keys.deadline() == Duration.from_ms(Int.max_value())
   expect typed(edit keys, "b", 1_000_000h) == "m(a b)"
 }
 
