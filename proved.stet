@@ -39,6 +39,149 @@ pub fn no_input_is_lost(edit keys: Dispatcher<Int, Int>, call: Call, edit record
   }
 }
 
+// A handler that judges each output by the README's rules. It has its own copy of the modes, which
+// only its own changes touch, and of the input that has had no output yet. The wait is over for
+// `closed`, so no later chord may join it. `open` comes after that, and may wait for more.
+pub data Referee {
+  modes: Modes,
+  closed: List<Chord<Int>>,
+  open: List<Chord<Int>>,
+  changes: List<Modes?>,
+  approves: ProofOnly<Bool>,
+}
+
+fn Referee.handle(edit self, output: Output<Int, Int>, edit modes: Modes) {
+  may_wait = @closed.is_empty()
+  edit input = if may_wait { @open } else { @closed }
+  @approves = proof_only(
+    @approves
+      and identical(modes, @modes)
+      and output.chords().is_prefix_of(input)
+      and is_next_output(@modes, input, output)
+      and not (may_wait and can_continue(@modes, input))
+  )
+
+  used = if output is :fired(_, consumed) { consumed.size } else { 1 }
+  input.remove_range(0, min(used, input.size))
+  if @changes.pop() is some(some(others)) { modes = others }
+  @modes = modes
+}
+
+// Whether the referee has found no fault, and has the same modes and input as the dispatcher.
+pub spec fn Referee.agrees_with(self, keys: Dispatcher<Int, Int>) -> Bool {
+  @approves and identical(@modes, keys.modes) and @closed.is_empty() and @open == keys.pending
+}
+
+// Every call keeps the two in agreement. So in any series of calls, each output is the right one
+// for the modes that were last set, and nothing but the caller's own changes touches the modes.
+pub fn outputs_follow_the_rules(
+  edit keys: Dispatcher<Int, Int>,
+  call: Call,
+  edit referee: Referee,
+) {
+  proved require referee.agrees_with(keys)
+
+  claim referee.agrees_with(keys)
+
+  match call {
+    :feed(symbols, now) if is_due(keys, now) => fed_late(edit keys, symbols, now, edit referee)
+    :feed(symbols, now) => fed_in_time(edit keys, symbols, now, edit referee)
+    :tick(now) => ticked(edit keys, now, edit referee)
+    :flush => flushed(edit keys, edit referee)
+    :change_modes(others) => {
+      _ = changed_modes(edit keys, others, edit referee)
+      referee.modes = others
+    }
+  }
+}
+
+fn is_due(keys: Dispatcher<Int, Int>, now: Duration) -> Bool {
+  keys.deadline() is some(deadline) and now >= deadline
+}
+
+fn Referee.end_wait(edit self) { @closed = replace(edit @open, []) }
+
+// Each kind of call is proved by itself. These spell out `agrees_with` a line at a time, since the
+// prover takes the invariants of `resolve`'s loop from them, and no closure can name what's
+// pending.
+fn fed_in_time(
+  edit keys: Dispatcher<Int, Int>,
+  symbols: [Int],
+  now: Duration,
+  edit referee: Referee,
+) {
+  proved require referee.agrees_with(keys) and not is_due(keys, now)
+
+  claim identical(referee.modes, keys.modes)
+  claim referee.open == keys.pending
+  claim referee.closed.is_empty()
+  claim referee.approves
+
+  referee.open.push(Chord(symbols))
+  keys.feed(symbols, now, (output, edit modes) => referee.handle(output, edit modes))
+}
+
+fn fed_late(edit keys: Dispatcher<Int, Int>, symbols: [Int], now: Duration, edit referee: Referee) {
+  proved require referee.agrees_with(keys) and is_due(keys, now)
+
+  claim identical(referee.modes, keys.modes)
+  claim referee.closed + referee.open == keys.pending
+  claim referee.closed.is_empty()
+  claim referee.approves
+
+  referee.end_wait()
+  referee.open.push(Chord(symbols))
+  keys.feed(symbols, now, (output, edit modes) => referee.handle(output, edit modes))
+}
+
+fn ticked(edit keys: Dispatcher<Int, Int>, now: Duration, edit referee: Referee) {
+  proved require referee.agrees_with(keys)
+
+  claim identical(referee.modes, keys.modes)
+  claim referee.closed + referee.open == keys.pending
+  claim referee.closed.is_empty()
+  claim referee.approves
+
+  if is_due(keys, now) { referee.end_wait() }
+  keys.tick(now, (output, edit modes) => referee.handle(output, edit modes))
+}
+
+fn flushed(edit keys: Dispatcher<Int, Int>, edit referee: Referee) {
+  proved require referee.agrees_with(keys)
+
+  claim identical(referee.modes, keys.modes)
+  claim referee.closed == keys.pending
+  claim referee.open.is_empty()
+  claim referee.approves
+
+  referee.end_wait()
+  keys.flush((output, edit modes) => referee.handle(output, edit modes))
+}
+
+// Returns the modes that `change` was given, for each time that it was called.
+fn changed_modes(
+  edit keys: Dispatcher<Int, Int>,
+  others: Modes,
+  edit referee: Referee,
+) -> List<Modes> {
+  proved require referee.agrees_with(keys)
+
+  // It's called once, on the modes that the flush left, and the stack is then just what it made.
+  claim result.size == 1 and identical(result[0], referee.modes)
+  claim identical(keys.modes, others)
+  claim referee.closed == keys.pending
+  claim referee.open.is_empty()
+  claim referee.approves
+
+  var given = List<Modes>()
+  referee.end_wait()
+  keys.change_modes(
+    (edit modes) => given.push(replace(edit modes, others)),
+    (output, edit modes) => referee.handle(output, edit modes),
+  )
+  given
+}
+
 // Types some input with no pause, flushes, and returns the first output.
 fn first_output(modes: Modes, input: [List<Int>]) -> Output<Int, Int>? {
   spec chords = input.map(symbols => Chord(symbols))

@@ -37,6 +37,54 @@ test "a command that fires by timeout changes the modes for the step that came l
   expect log == ["normal(i)", "x"]
 }
 
+type Ending = flush | tick | late_chord | change_from_outside
+
+test "a command's change of modes reaches all the input behind it, however the wait ends" {
+  normal = mode_of("normal", ["i", "i w x w x q z"])
+  var keys = Dispatcher([normal], 1s), log = List<Text>()
+  expect typed(edit keys, "i w x w x q") == ""
+  match each(Ending.all) {
+    :flush => keys.flush((output, edit modes) => handle(edit log, output, edit modes))
+    :tick => keys.tick(1s, (output, edit modes) => handle(edit log, output, edit modes))
+    :late_chord => {
+      keys.feed(['i'], 1s, (output, edit modes) => handle(edit log, output, edit modes))
+      expect keys.pending.size == 1
+    }
+    :change_from_outside => keys.change_modes(
+      (edit _) => {},
+      (output, edit modes) => handle(edit log, output, edit modes),
+    )
+  }
+
+  expect log == ["normal(i)", "insert(w x)", "insert(w x)", "insert(q)"]
+}
+
+test "a chord that's handed back can change the modes too" {
+  var keys = Dispatcher([mode_of("menu", ["a w z"])], 1s), log = List<Text>()
+  for symbols in steps_of("a w x") {
+    keys.feed(symbols, 0s, (output, edit modes) => {
+      log.push(shown(output))
+      if output is :unused(_) { modes = [insert_mode()] }
+    })
+  }
+
+  expect log == ["a", "insert(w x)"]
+}
+
+test "the stack is just what a change made it, however tall, and keeps its empty modes" {
+  var keys = Dispatcher([mode_of("bottom", [])], 1s)
+  keys.change_modes(
+    (edit modes) => {
+      for name in ["a", "b", "c", "d", "e"] { modes.push(mode_of(name, [name])) }
+      modes.push(mode_of("top", []))
+    },
+    (_, edit _) => panic("nothing was pending"),
+  )
+
+  expect keys.modes.map(mode => mode.name) == ["bottom", "a", "b", "c", "d", "e", "top"]
+  expect typed(edit keys, "a e") == "a(a) e(e)"
+}
+
 test "a change from outside resolves pending input in the old modes, and then applies" {
   var keys = Dispatcher([normal_mode()], 1s), log = List<Text>()
   expect typed(edit keys, "i w") == ""
