@@ -26,6 +26,7 @@ SPEC.md leaves these open. Each says what the package does today.
 - Times may go backward or be negative. The deadline always follows the time given with the latest
   chord, so one stray time does no lasting harm.
 - A deadline stops at the largest Duration, about 36,000 years, so a huge timeout means forever.
+- If a change of modes from outside fails, the flush before it and the edits that it had made stand.
 - No mode blocks those below it wholesale. To shut them out, take them off the stack.
 - Modes' names needn't differ, and a mode may be stacked twice. The report also gives each layer.
 - The report lists hidden bindings from the bottom mode up, each mode's in the order they were bound.

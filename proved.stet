@@ -5,7 +5,16 @@ import ./chords {
 }
 
 pub type Modes = List<Mode<Int, Int>>
-pub type Call = feed(List<Int>, Duration) | tick(Duration) | flush | change_modes(Modes)
+pub type Call = feed(List<Int>, Duration) | tick(Duration) | flush | change_modes(Change)
+
+// A change from outside, which replaces the modes with any others, and may then fail.
+pub data Change { modes: Modes, is_failing: Bool }
+type ChangeFailed {}
+
+fn Change.apply(self, edit modes: Modes) {
+  modes = @modes
+  if @is_failing { fail ChangeFailed {} }
+}
 
 // A handler that keeps each output's chords, and may replace the modes with any others each time.
 pub data Recorder { chords: List<Chord<Int>>, changes: List<Modes?> }
@@ -32,8 +41,8 @@ pub fn no_input_is_lost(edit keys: Dispatcher<Int, Int>, call: Call, edit record
       keys.feed(symbols, now, (output, edit modes) => recorder.handle(output, edit modes))
     :tick(now) => keys.tick(now, (output, edit modes) => recorder.handle(output, edit modes))
     :flush => keys.flush((output, edit modes) => recorder.handle(output, edit modes))
-    :change_modes(others) => keys.change_modes(
-      (edit modes) => { modes = others },
+    :change_modes(change) => keys.change_modes(
+      (edit modes) => change.apply(edit modes),
       (output, edit modes) => recorder.handle(output, edit modes),
     )
   }
@@ -88,9 +97,10 @@ pub fn outputs_follow_the_rules(
     :feed(symbols, now) => fed_in_time(edit keys, symbols, now, edit referee)
     :tick(now) => ticked(edit keys, now, edit referee)
     :flush => flushed(edit keys, edit referee)
-    :change_modes(others) => {
-      _ = changed_modes(edit keys, others, edit referee)
-      referee.modes = others
+    :change_modes(change) => {
+      var given = List<Modes>()
+      changed_modes(edit keys, change, edit given, edit referee) catch _ {}
+      referee.modes = change.modes
     }
   }
 }
@@ -158,28 +168,32 @@ fn flushed(edit keys: Dispatcher<Int, Int>, edit referee: Referee) {
   keys.flush((output, edit modes) => referee.handle(output, edit modes))
 }
 
-// Returns the modes that `change` was given, for each time that it was called.
+// `given` gets the modes that the change was given, each time that it's called.
 fn changed_modes(
   edit keys: Dispatcher<Int, Int>,
-  others: Modes,
+  change: Change,
+  edit given: List<Modes>,
   edit referee: Referee,
-) -> List<Modes> {
-  proved require referee.agrees_with(keys)
+) {
+  proved require referee.agrees_with(keys) and given.is_empty()
 
-  // It's called once, on the modes that the flush left, and the stack is then just what it made.
-  claim result.size == 1 and identical(result[0], referee.modes)
-  claim identical(keys.modes, others)
+  // It's called once, on the modes that the flush left. The stack is then just what it made, even
+  // if it failed, and the caller gets that failure.
+  claim given.size == 1 and identical(given[0], referee.modes)
+  claim identical(keys.modes, change.modes)
+  claim fails == change.is_failing
   claim referee.closed == keys.pending
   claim referee.open.is_empty()
   claim referee.approves
 
-  var given = List<Modes>()
   referee.end_wait()
   keys.change_modes(
-    (edit modes) => given.push(replace(edit modes, others)),
+    (edit modes) => {
+      given.push(modes)
+      change.apply(edit modes)
+    },
     (output, edit modes) => referee.handle(output, edit modes),
   )
-  given
 }
 
 // Types some input with no pause, flushes, and returns the first output.

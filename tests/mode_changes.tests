@@ -109,3 +109,16 @@ test "a change that fails loses no input" {
 
   expect log == ["normal(i)", "w"]
 }
+
+test "a change that fails keeps the edits that it had made" {
+  var keys = Dispatcher([normal_mode()], 1s)
+  expect keys.change_modes(
+    (edit modes) => {
+      modes.push(insert_mode())
+      modes[0].bind([['x']], "again")
+    },
+    (_, edit _) => panic("nothing was pending"),
+  ) fails :already_bound
+
+  expect keys.modes.map(mode => mode.name) == ["normal", "insert"]
+}
