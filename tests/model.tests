@@ -47,18 +47,23 @@ fn visible(stack: Stack) -> List<Command> {
   found
 }
 
-// Both sides move on to the next stack whenever a command of just two steps fires.
-fn switches(result: Result) -> Bool { result.0 is not none and result.1.size == 2 }
+// Both sides move on to the next stack after the outputs that `switches` marks, of whatever kind.
+type Plan { stacks: List<Stack>, switches: List<Bool> }
+
+fn Plan.stack(self, turn: Int) -> Stack { @stacks[turn % @stacks.size] }
+
+fn Plan.switches_after(self, outputs: Int) -> Bool { @switches[outputs % @switches.size] }
 
 type Model {
-  stacks: List<Stack>,
+  plan: Plan,
+  timeout: Duration,
   turn: Int = 0,
   pending: List<Int> = [],
   fed_at: Duration = 0s,
   results: List<Result> = [],
 }
 
-fn Model.stack(self) -> Stack { @stacks[@turn % @stacks.size] }
+fn Model.stack(self) -> Stack { @plan.stack(@turn) }
 
 fn Model.resolve(edit self, may_wait: Bool) {
   while not @pending.is_empty() {
@@ -74,75 +79,102 @@ fn Model.resolve(edit self, may_wait: Bool) {
 
     @pending.remove_range(0, result.1.size)
     @results.push(result)
-    if switches(result) { @turn += 1 }
+    if @plan.switches_after(@results.size) { @turn += 1 }
   }
 }
 
 fn Model.tick(edit self, now: Duration) {
-  if now - @fed_at >= 3s { @resolve(may_wait: false) }
+  if now - @fed_at >= @timeout { @resolve(may_wait: false) }
 }
 
-// Few chords and short sequences, so that bindings often overlap.
-fn random_sequence() -> List<Int> { List.filled_by(1 + Sim.below(4), _ => random_chord()) }
+fn Model.feed(edit self, bits: Int, now: Duration) {
+  @tick(now)
+  @pending.push(bits)
+  @fed_at = now
+  @resolve(may_wait: true)
+}
 
+// Few chords, so that bindings often overlap.
 fn random_chord() -> Int { [0, 1, 1, 1, 3, 3, 3, 2][Sim.below(8)] }
 
+// Half of the stacks are low, with short sequences, which overlap the most.
 fn random_stack() -> Stack {
-  List.filled_by(
-    Sim.below(4),
-    _ => Set.of(List.filled_by(Sim.below(6), _ => random_sequence())).keys(),
+  (most_modes, most_steps) = sim.one_of([(3, 4), (8, 10)])
+  List.filled_by(Sim.below(most_modes + 1), _ => random_mode(most_steps))
+}
+
+fn random_mode(most_steps: Int) -> List<List<Int>> {
+  sequences = List.filled_by(
+    Sim.below(6),
+    _ => List.filled_by(1 + Sim.below(most_steps), _ => random_chord()),
   )
+  Set.of(sequences).keys()
 }
 
-type Recorder { stacks: List<Stack>, turn: Int = 0, results: List<Result> = [] }
-
-fn Recorder.switch(edit self, edit modes: List<Mode<Int, Command>>) {
-  @turn += 1
-  modes = modes_of(@stacks[@turn % @stacks.size])
+fn random_plan() -> Plan {
+  one_in = sim.one_of([2, 10])
+  Plan {
+    stacks: List.filled_by(3, _ => random_stack()),
+    switches: List.filled_by(50, _ => Sim.below(one_in) == 0),
+  }
 }
+
+// Usually one chord. Chance would seldom leave many pending, so at times it's most of a binding.
+fn random_input(stack: Stack) -> List<Int> {
+  sequences = stack.flatten()
+  if sequences.is_empty() or Sim.below(4) > 0 { return [random_chord()] }
+  sequence = sim.one_of(sequences)
+  sequence[..sequence.size - Sim.below(2)]
+}
+
+type Recorder { plan: Plan, turn: Int = 0, results: List<Result> = [] }
 
 fn Recorder.handle(edit self, output: Output<Int, Command>, edit modes: List<Mode<Int, Command>>) {
-  result = result_of(output)
-  @results.push(result)
-  if switches(result) { @switch(edit modes) }
+  @results.push(result_of(output))
+  if @plan.switches_after(@results.size) {
+    @turn += 1
+    modes = modes_of(@plan.stack(@turn))
+  }
 }
 
 test "dispatch agrees with the model, through timeouts and mode changes" (_seed: Int) {
-  stacks = List.filled_by(3, _ => random_stack())
-  var keys = Dispatcher(modes_of(stacks[0]), 3s)
-  var real = Recorder { stacks }, model = Model { stacks }, fed = List<Int>(), now = 0s
+  plan = random_plan()
+  unit = sim.one_of([1us, 5ms, 1s, 10h])
+  var keys = Dispatcher(modes_of(plan.stack(0)), unit * 3)
+  var real = Recorder { plan }, model = Model { plan, timeout: unit * 3 }
+  var fed = List<Int>(), now = 0s
   for _ in 0..100 {
-    now += [0s, 0s, 0s, 1s, 1s, 2s, 3s, -1s][Sim.below(8)]
+    now += unit * [0, 0, 0, 1, 1, 2, 3, -1][Sim.below(8)]
     match Sim.below(12) {
       0 => {
         keys.flush((output, edit modes) => real.handle(output, edit modes))
         model.resolve(may_wait: false)
       }
       1 => {
+        turn = Sim.below(plan.stacks.size)
         keys.change_modes(
-          (edit modes) => { modes = modes_of(stacks[0]) },
+          (edit modes) => { modes = modes_of(plan.stack(turn)) },
           (output, edit modes) => real.handle(output, edit modes),
         )
-        real.turn = 0
+        real.turn = turn
         model.resolve(may_wait: false)
-        model.turn = 0
+        model.turn = turn
       }
       2 | 3 => {
         keys.tick(now, (output, edit modes) => real.handle(output, edit modes))
         model.tick(now)
       }
-      else => {
-        bits = random_chord()
+      else => for bits in random_input(model.stack()) {
         fed.push(bits)
         keys.feed(symbols_of(bits), now, (output, edit modes) => real.handle(output, edit modes))
-        model.tick(now)
-        model.pending.push(bits)
-        model.fed_at = now
-        model.resolve(may_wait: true)
+        model.feed(bits, now)
       }
     }
 
     expect real.results == model.results
+    expect keys.modes.map(mode => mode.bindings.map(binding => binding.command.1)) == model.stack()
+    expect keys.deadline()
+      == if model.pending.is_empty() { none } else { model.fed_at + model.timeout }
 
     // These hold whatever the model says.
     pending = keys.pending.map(chord => chord.symbols.sum())
