@@ -20,6 +20,8 @@ pub type Mode<S: Symbol, C: Copy + Owned> {
   claim every node in @trie.nodes {
     node.path.size == 0 or any binding in @bindings { node.path.is_prefix_of(binding.steps) }
   }
+  // The report names a mode as it was first named.
+  claim every method { @name == old @name }
 
 pub type BindError = no_steps | already_bound
 
@@ -33,7 +35,7 @@ BindError is Shown {
 }
 
 pub fn Mode.new(take name: Text) -> Mode<S, C> {
-  claim result.bindings.is_empty()
+  claim result.name == old name and result.bindings.is_empty()
 
   Mode { name, bindings: [], trie: Trie.new() }
 }
@@ -45,6 +47,7 @@ pub fn Mode.bind(edit self, steps: [List<S>], take command: C) fails BindError {
   spec sequence = steps.map(symbols => Chord(symbols))
 
   claim fails == (steps.is_empty() or any binding in old @bindings { binding.steps == sequence })
+  claim (fails :no_steps) == steps.is_empty()
   claim if fails { identical(self, old self) }
   claim if succeeds {
     identical(@bindings, old @bindings + [Binding { steps: sequence, command: old command }])

@@ -1,4 +1,4 @@
-import chords { Mode }
+import chords { BindError, Mode }
 
 test "a binding may begin another, whichever comes first" {
   var mode = Mode<Text, Int>("normal")
@@ -16,3 +16,6 @@ test "an empty or repeated sequence is refused, and changes nothing" {
   expect mode.bind([["s", "ctrl", "s"]], 3) fails :already_bound
   expect mode.bindings.map(binding => binding.command) == [1]
 }
+
+expect "{BindError.no_steps}" == "a binding needs at least one step"
+expect "{BindError.already_bound}" == "this mode already binds that sequence"
