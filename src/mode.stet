@@ -10,6 +10,10 @@ pub type Mode<S: Symbol, C: Copy + Owned> {
   trie: Trie<S>,
 }
   claim every binding in @bindings { binding.steps.size > 0 }
+  // No sequence is bound twice.
+  claim every i, binding in @bindings {
+    every j, other in @bindings { i == j or binding.steps != other.steps }
+  }
   // The trie has every binding, and nothing else.
   claim every at, binding in @bindings {
     any node in @trie.nodes { node.path == binding.steps and node.binding == at }

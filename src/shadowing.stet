@@ -34,9 +34,18 @@ pub fn shadows<S: Symbol, C: Copy + Owned>(modes: [Mode<S, C>]) -> List<Shadow<S
     }
   }
 
+  // Each is listed once, and in order.
+  claim is_in_order(modes, result)
+
   var report = List<Shadow<S, C>>()
   for layer, mode in modes {
+    invariant is_in_order(modes, report)
+    invariant every shadow in report { shadow.hidden.layer < layer }
+
     for index, binding in mode.bindings {
+      invariant is_in_order(modes, report)
+      invariant every shadow in report { shadow.hidden.place_in(modes) < (layer, index) }
+
       // The report asks what dispatch would do, so that the two can't drift apart.
       if decide(modes, binding.steps, may_wait: false) is :fire(winner) and winner.layer != layer {
         hidden = binding_at(modes, Place { layer, index })
@@ -86,4 +95,22 @@ pub spec fn LayeredBinding.is_in(self, modes: [Mode<S, C>]) -> Bool {
   @layer < modes.size
     and modes[@layer].name == @mode
     and any binding in modes[@layer].bindings { identical(binding, @binding) }
+}
+
+// Whether the hidden bindings go from the bottom mode up, and each mode's as they were bound.
+pub spec fn is_in_order<S: Symbol, C: Copy + Owned>(
+  modes: [Mode<S, C>],
+  report: [Shadow<S, C>],
+) -> Bool {
+  every j in 0..report.size {
+    every i in 0..j {
+      report[i].hidden.place_in(modes) < report[j].hidden.place_in(modes)
+    }
+  }
+}
+
+// Its layer, and its position among that mode's bindings, or -1 if it isn't one of them.
+pub spec fn LayeredBinding.place_in(self, modes: [Mode<S, C>]) -> (Int, Int) {
+  mode = modes.get(@layer) else return (@layer, -1)
+  (@layer, mode.bindings.find_where(binding => binding.steps == @binding.steps) else -1)
 }
