@@ -36,6 +36,10 @@ pub fn no_input_is_lost(edit keys: Dispatcher<Int, Int>, call: Call, edit record
   claim recorder.chords + keys.pending
     == if call is :feed(symbols, _) { before + [Chord(symbols)] } else { before }
 
+  // Other claims only cover calls that return, so a crash or a hang could still lose the input.
+  claim never panics
+  claim terminates
+
   match call {
     :feed(symbols, now) =>
       keys.feed(symbols, now, (output, edit modes) => recorder.handle(output, edit modes))

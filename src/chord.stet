@@ -8,28 +8,53 @@ pub trait Symbol: Key + Copy + Owned {
   rank(self) -> Self.Rank uses nothing
 }
 
+// Each of these is its own rank, so that no two different symbols tie.
 pub Int is Symbol {
-  fn rank(self) -> Int { self }
+  fn rank(self) -> Int {
+    claim result == self
+
+    self
+  }
 }
 
 pub u8 is Symbol {
-  fn rank(self) -> u8 { self }
+  fn rank(self) -> u8 {
+    claim result == self
+
+    self
+  }
 }
 
 pub u16 is Symbol {
-  fn rank(self) -> u16 { self }
+  fn rank(self) -> u16 {
+    claim result == self
+
+    self
+  }
 }
 
 pub u32 is Symbol {
-  fn rank(self) -> u32 { self }
+  fn rank(self) -> u32 {
+    claim result == self
+
+    self
+  }
 }
 
 pub Char is Symbol {
-  fn rank(self) -> Char { self }
+  fn rank(self) -> Char {
+    claim result == self
+
+    self
+  }
 }
 
 pub Text is Symbol {
-  fn rank(self) -> Text { self }
+  fn rank(self) -> Text {
+    claim result == self
+
+    self
+  }
 }
 
 // A set of symbols that arrive together as one step, in order of rank. It may be empty, as when a

@@ -33,6 +33,7 @@ pub type Dispatcher<S: Symbol, C: Copy + Owned> {
 pub fn Dispatcher.new(take modes: List<Mode<S, C>>, timeout: Timeout) -> Dispatcher<S, C> {
   claim identical(result.modes, old modes) and result.timeout == timeout
   claim result.pending.is_empty()
+  claim never panics
 
   Dispatcher { modes, timeout, pending: [], last_fed_at: 0s }
 }

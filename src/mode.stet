@@ -40,6 +40,7 @@ BindError is Shown {
 
 pub fn Mode.new(take name: Text) -> Mode<S, C> {
   claim result.name == old name and result.bindings.is_empty()
+  claim never panics
 
   Mode { name, bindings: [], trie: Trie.new() }
 }
@@ -56,6 +57,10 @@ pub fn Mode.bind(edit self, steps: [List<S>], take command: C) fails BindError {
   claim if succeeds {
     identical(@bindings, old @bindings + [Binding { steps: sequence, command: old command }])
   }
+
+  // Chord.new panics if two symbols have the same rank.
+  claim never panics except [Chord.new]
+  claim terminates
 
   chords = steps.map(symbols => Chord(symbols))
   if chords.is_empty() { fail :no_steps }

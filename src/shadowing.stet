@@ -37,6 +37,9 @@ pub fn shadows<S: Symbol, C: Copy + Owned>(modes: [Mode<S, C>]) -> List<Shadow<S
   // Each is listed once, and in order.
   claim is_in_order(modes, result)
 
+  claim never panics
+  claim terminates
+
   var report = List<Shadow<S, C>>()
   for layer, mode in modes {
     invariant is_in_order(modes, report)

@@ -30,6 +30,12 @@ test "numbers, characters and texts are symbols already" {
   expect Chord<Text>(["x", "ctrl"]).symbols == ["ctrl", "x"]
 }
 
+test "symbols that look alike, or share their low bits, don't tie" {
+  expect Chord<Char>(['a', 'A']).symbols == ['A', 'a']
+  expect Chord<Text>(["a", "A", ""]).symbols == ["", "A", "a"]
+  expect Chord<u32>([0x1_0001, 1]).symbols == [1, 0x1_0001]
+}
+
 type Shift = left | right
 
 Shift is Symbol {
