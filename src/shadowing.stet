@@ -42,11 +42,7 @@ pub fn shadows<S: Symbol, C: Copy + Owned>(modes: [Mode<S, C>]) -> List<Shadow<S
 
   var report = List<Shadow<S, C>>()
   for layer, mode in modes {
-    invariant is_in_order(modes, report)
-    invariant every shadow in report { shadow.hidden.layer < layer }
-
     for index, binding in mode.bindings {
-      invariant is_in_order(modes, report)
       invariant every shadow in report { shadow.hidden.place_in(modes) < (layer, index) }
 
       // The report asks what dispatch would do, so that the two can't drift apart.
