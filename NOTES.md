@@ -21,6 +21,9 @@ SPEC.md leaves these open. Each says what the package does today.
 4. A flush leaves nothing pending.
 5. The shadowing report tells the truth. A binding that it names never fires, what it blames fires
    in its place, and every other binding fires when it's typed.
+6. Only the caller changes the modes. The stack is just what it was last given or left as, and each
+   output goes by that stack, whatever kind of output the change followed.
+7. The timeout is the one that was given, however short, and a late chord never joins earlier input.
 
 ## Other rules
 - Times may go backward or be negative. The deadline always follows the time given with the latest

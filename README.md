@@ -77,27 +77,38 @@ many bindings there are. With four modes of 50,000 bindings, a million chords to
 
 ## What's proved
 - No input is lost, doubled or reordered. After any call, the chords given to the handler and then
-  those still pending are just those that were fed, however the handler changes the modes.
+  those still pending are just those that were fed, however the handler changes the modes, and even
+  if a change from outside fails.
+- Every output follows the rules above, for the modes as they were last set. So a handler's change
+  applies to all of the input behind that output, whether that's a command or a chord handed back.
+  No output is a binding that's in the report for those modes.
+- Only you change the modes. The stack is just what you gave the new dispatcher, or what a handler
+  or `change` last left. `change` is called once, after the flush, and its failure is passed on.
+- The timeout is the one that you gave, and the deadline is one timeout after the latest chord. A
+  chord that comes at or after the deadline never joins the input before it.
 - A flush leaves nothing pending, and nor does a tick at or after the deadline. An earlier tick
-  changes nothing. The deadline is one timeout after the latest chord.
+  changes nothing.
 - Input only stays pending while a longer binding could still fire, so it's always shorter than the
-  longest binding in the stack. If a chord comes in time and could still lead to such a binding, the
-  wait goes on.
-- The step that picks each output follows the rules above, and never picks a binding that's in the
-  report.
-- The report names exactly the hidden bindings. Type a binding into a new dispatcher with no pause,
-  and flush: the first output is that binding if the report leaves it out, and otherwise is the one
-  that the report blames.
-- Two chords are equal just when they have the same symbols. `bind` fails only as described, and
-  then changes nothing.
+  longest binding in the stack. While one could, only the deadline, a flush or `change_modes` ends
+  the wait.
+- The report names exactly the hidden bindings, each once, from the bottom mode up and in the order
+  they were bound. Type a binding into a new dispatcher with no pause, and flush: the first output
+  is that binding if the report leaves it out, and otherwise is the one that the report blames.
+- Two chords are equal just when they have the same symbols, and no two symbols of a built-in type
+  have the same rank. A mode keeps its name. `bind` fails only as described, with the matching
+  error, and then changes nothing.
+- The calls in the table all end, and don't panic, apart from the two checks at run time below.
 
-The laws about several calls are in proved.stet, and are proved with Int for symbols and commands.
-Claims about a call that takes a handler are proved for the handlers in this project. The proofs
-cover calls that return.
+**Where the proofs stop.** The laws in proved.stet use Int for symbols and commands, and a handler
+that may put any stack in place after any output. They give what's said above about a call's
+outputs, the stack that it leaves, and that `feed`, `tick`, `flush` and `change_modes` end without a
+panic. The other claims are proved for the types and handlers in this project. None covers a panic
+or a hang in your own handler, `change` or `rank`, or running out of memory.
 
-**Only tested:** whole sessions of timeouts and mode changes are compared with a plain model. That's
-what checks which modes apply to which input, and that a late chord never completes an earlier
-sequence. The report's order and its printed text are also only tested.
+**Only tested:** the printed text of chords, errors and the report, and that a deadline stops at the
+largest Duration. Whole sessions are also compared with a plain model, which checks the proofs'
+reading of the rules. The costs above are only measured, by test/large.stet, and no test fails if
+they grow.
 
 **Checked at run time:** a timeout that isn't above zero panics, and so does a chord with two
 different symbols of the same rank.
