@@ -99,11 +99,11 @@ many bindings there are. With four modes of 50,000 bindings, a million chords to
   error, and then changes nothing.
 - The calls in the table all end, and don't panic, apart from the two checks at run time below.
 
-**Where the proofs stop.** The laws in proved.stet use Int for symbols and commands, and a handler
-that may put any stack in place after any output. They give what's said above about a call's
-outputs, the stack that it leaves, and that `feed`, `tick`, `flush` and `change_modes` end without a
-panic. The other claims are proved for the types and handlers in this project. None covers a panic
-or a hang in your own handler, `change` or `rank`, or running out of memory.
+**Where the proofs stop.** Your types run the same code, but the proofs aren't run again for them.
+The rules about outputs, the stack, equal chords and calls that end are proved in proved.stet, with
+Int for symbols and commands, and a handler that may put any stack in place after any output. The
+rest are proved for the types and handlers in this project. Nothing covers a panic or a hang in your
+own handler, `change` or `rank`, or running out of memory.
 
 **Only tested:** the printed text of chords, errors and the report, and that a deadline stops at the
 largest Duration. Whole sessions are also compared with a plain model, which checks the proofs'
@@ -111,4 +111,5 @@ reading of the rules. The costs above are only measured, by test/large.stet, and
 they grow.
 
 **Checked at run time:** a timeout that isn't above zero panics, and so does a chord with two
-different symbols of the same rank.
+different symbols of the same rank. Nothing finds such a tie until both are in one chord, which may
+be when someone first presses them together.
