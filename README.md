@@ -59,7 +59,8 @@ list, as in `(output, edit modes) => if output is :fired(:insert, _) { modes.pus
 Input that followed the command then goes to the new modes, even if it had already arrived. A
 handler can't fail, so catch failures inside it.
 
-A time is a Duration since any start that you like, such as `Clock.monotonic() - start`.
+A time is a Duration since any start that you like, such as `Clock.monotonic() - start`. Flush
+before you restart that clock, as for a new round, or pending input will wait for its old deadline.
 
 ## How input is resolved
 - A chord is a set of symbols, and matches only the same set. It may be empty, as for a stick at
@@ -73,7 +74,9 @@ A time is a Duration since any start that you like, such as `Clock.monotonic() -
   the first chord is handed back. Either way, the rest is tried again.
 
 Each chord, and each output, costs at most one hash lookup per mode for each pending chord, however
-many bindings there are. With four modes of 50,000 bindings, a million chords took about 0.1 s.
+many bindings there are. With four modes of 50,000 bindings, a million chords took about 0.2 s.
+Stacking a mode that you also keep copies it, which took 0.2 ms for 1,000 bindings and 10 ms for
+50,000. To switch between large modes, `swap` them instead.
 
 ## What's proved
 - No input is lost, doubled or reordered. After any call, the chords given to the handler and then
