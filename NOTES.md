@@ -4,12 +4,20 @@
 SPEC.md leaves these open. Each says what the package does today.
 - **Should a sequence that's only half typed time out?** The spec only speaks of a timeout for a
   complete binding that begins a longer one. Here one timeout covers both, since a combo has to be
-  quick. So an editor can't wait forever after Ctrl+X and only briefly after `g`.
+  quick. So an editor can't wait forever after Ctrl+X and only briefly after `g`, and a slow Ctrl+X
+  Ctrl+S runs whatever Ctrl+S does alone. A second timeout for such input would allow both.
 - **Which modes apply to input that's pending when the modes change?** Input that came after the
   command that changed them gets the new modes. Input that came before a change from outside, such
   as a dialog that opens, gets the old ones.
 - **What is "an ordering on symbols"?** Stet can't order a variant with `<`, and keys and buttons
   are usually variants. So a symbol's type gives each symbol a rank, and ranks are ordered.
+  Two symbols with one rank panic when they first meet in a chord, and not at the start.
+- **Should a time that goes backward end the wait?** It doesn't, so that events a little out of
+  order still make a sequence. But if a clock restarts with no flush, the next chord can join input
+  from long before. Ending the wait would stop that, and would break up those sequences.
+- **How should a space, Enter or Esc print in the report?** A symbol prints as its own type does. So
+  as a Char or a Text, a space is a blank, Enter breaks the line, and Esc is sent raw. Quoting them
+  would be clearer, but `"{chord}"` would no longer be the character that was typed.
 
 ## Rules that must always hold
 1. No input is lost, doubled or reordered. Each chord goes to exactly one command, is handed back or
