@@ -1,20 +1,6 @@
 # Notes
 
 ## Open questions
-SPEC.md leaves these open. Each says what the package does today.
-- **Should a sequence that's only half typed time out?** The spec only speaks of a timeout for a
-  complete binding that begins a longer one. Here one timeout covers both, since a combo has to be
-  quick. So an editor can't wait forever after Ctrl+X and only briefly after `g`, and a slow Ctrl+X
-  Ctrl+S runs whatever Ctrl+S does alone. A second timeout for such input would allow both.
-- **Which modes apply to input that's pending when the modes change?** Input that came after the
-  command that changed them gets the new modes. Input that came before a change from outside, such
-  as a dialog that opens, gets the old ones.
-- **What is "an ordering on symbols"?** Stet can't order a variant with `<`, and keys and buttons
-  are usually variants. So a symbol's type gives each symbol a rank, and ranks are ordered.
-  Two symbols with one rank panic when they first meet in a chord, and not at the start.
-- **Should a time that goes backward end the wait?** It doesn't, so that events a little out of
-  order still make a sequence. But if a clock restarts with no flush, the next chord can join input
-  from long before. Ending the wait would stop that, and would break up those sequences.
 - **How should a space, Enter or Esc print in the report?** A symbol prints as its own type does. So
   as a Char or a Text, a space is a blank, Enter breaks the line, and Esc is sent raw. Quoting them
   would be clearer, but `"{chord}"` would no longer be the character that was typed.
@@ -31,11 +17,23 @@ SPEC.md leaves these open. Each says what the package does today.
    in its place, and every other binding fires when it's typed.
 6. Only the caller changes the modes. The stack is just what it was last given or left as, and each
    output goes by that stack, whatever kind of output the change followed.
-7. The timeout is the one that was given, however short, and a late chord never joins earlier input.
+7. Each timeout is the one that was given, however short, and a late chord never joins earlier
+   input.
+8. Input that is a binding, or starts with one, never waits more than the ordinary timeout after the
+   latest chord.
+9. All other pending input is half typed. It waits for just the second timeout after the latest
+   chord, unless another chord, a flush or a change of modes comes first.
 
 ## Other rules
-- Times may go backward or be negative. The deadline always follows the time given with the latest
-  chord, so one stray time does no lasting harm.
+- The second timeout must be above zero, and may be shorter than the first. Left out, it equals the
+  first. Which one applies depends only on what's pending now, and on the stack as it is now.
+- Input that came after a command that changed the modes gets the new modes. Input that came before
+  a change from outside, such as a dialog that opens, gets the old ones.
+- Symbols are ordered by the ranks that their type gives them. Two symbols with one rank panic when
+  they first meet in a chord, and not at the start.
+- Times may go backward or be negative, and that doesn't end the wait. The deadline always follows
+  the time given with the latest chord, so one stray time does no lasting harm. But if a clock
+  restarts with no flush, the next chord can join input from long before.
 - A deadline stops at the largest Duration, about 36,000 years, so a huge timeout means forever.
 - If a change of modes from outside fails, the flush before it and the edits that it had made stand.
 - No mode blocks those below it wholesale. To shut them out, take them off the stack.
