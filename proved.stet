@@ -236,7 +236,8 @@ fn first_fed(edit keys: Dispatcher<Int, Int>, symbols: [Int], now: Duration) -> 
     keys.pending == input
   }
 
-  claim keys.pending.is_empty() or keys.deadline() == now + keys.timeout
+  claim keys.half_typed_timeout == old keys.half_typed_timeout
+  claim keys.pending.is_empty() or keys.deadline() == now + keys.timeout_for_pending()
 
   var first: Output<Int, Int>? = none
   keys.feed(symbols, now, (output, edit _) => if first is none { first = output })

@@ -18,6 +18,7 @@ pub type Timeout = Duration where it > 0s
 pub type Dispatcher<S: Symbol, C: Copy + Owned> {
   pub readonly modes: List<Mode<S, C>>,
   pub readonly timeout: Timeout,
+  pub readonly half_typed_timeout: Timeout,
   pub readonly pending: List<Chord<S>>,
   last_fed_at: Duration,
 }
@@ -27,15 +28,29 @@ pub type Dispatcher<S: Symbol, C: Copy + Owned> {
   claim @pending.is_empty() or any mode in @modes {
     any binding in mode.bindings { @pending.size < binding.steps.size }
   }
-  // The timeout stays the one that was given.
+  // The timeouts stay the ones that were given.
   claim every method { @timeout == old @timeout }
+  claim every method { @half_typed_timeout == old @half_typed_timeout }
 
-pub fn Dispatcher.new(take modes: List<Mode<S, C>>, timeout: Timeout) -> Dispatcher<S, C> {
+// Pending input is half typed when no mode binds it or any start of it. It then waits for
+// `half_typed_timeout`, if that's given. All other pending input waits for `timeout`.
+pub fn Dispatcher.new(
+  take modes: List<Mode<S, C>>,
+  timeout: Timeout,
+  half_typed_timeout: Timeout? = none,
+) -> Dispatcher<S, C> {
   claim identical(result.modes, old modes) and result.timeout == timeout
+  claim result.half_typed_timeout == (half_typed_timeout else timeout)
   claim result.pending.is_empty()
   claim never panics
 
-  Dispatcher { modes, timeout, pending: [], last_fed_at: 0s }
+  Dispatcher {
+    modes,
+    timeout,
+    half_typed_timeout: half_typed_timeout else timeout,
+    pending: [],
+    last_fed_at: 0s,
+  }
 }
 
 // Takes the symbols of one chord, and calls `handle` with each output that it leads to, in order.
@@ -46,7 +61,7 @@ pub fn Dispatcher.feed(
   now: Duration,
   handle: fn(Output<S, C>, edit List<Mode<S, C>>),
 ) {
-  claim @pending.is_empty() or @deadline() == now + @timeout
+  claim @pending.is_empty() or @deadline() == now + @timeout_for_pending()
 
   // A chord that comes late never continues the input before it.
   claim if (old self).deadline() is some(deadline) and now >= deadline {
@@ -59,11 +74,24 @@ pub fn Dispatcher.feed(
   resolve(edit @modes, edit @pending, may_wait: true, handle)
 }
 
-// When the pending input times out, or none if there isn't any. Call `tick` then.
+// When the pending input times out, or none if there isn't any. Call `tick` then. Any chord may
+// move it, either way.
 pub fn Dispatcher.deadline(self) -> Duration? {
   claim (result is none) == @pending.is_empty()
 
-  if @pending.is_empty() { none } else { @last_fed_at + @timeout }
+  if @pending.is_empty() { none } else { @last_fed_at + @current_timeout() }
+}
+
+fn Dispatcher.current_timeout(self) -> Timeout {
+  claim result == @timeout_for_pending()
+
+  // Every feed and tick comes here, so skip the lookup where it would make no difference.
+  if @half_typed_timeout == @timeout { return @timeout }
+  if decide(@modes, @pending, may_wait: false) is :hand_back {
+    @half_typed_timeout
+  } else {
+    @timeout
+  }
 }
 
 // Flushes if the deadline has come, and otherwise does nothing.
@@ -141,6 +169,11 @@ fn next_output<S: Symbol, C: Copy + Owned>(
     // Only the first chord is given up, since another binding may start at the second.
     :hand_back => :unused(pending.remove(0))
   }
+}
+
+// How long after the latest chord the pending input times out.
+pub spec fn Dispatcher.timeout_for_pending(self) -> Duration {
+  if any mode in @modes { mode.matches(@pending) } { @timeout } else { @half_typed_timeout }
 }
 
 pub spec fn Output.chords(self) -> [Chord<S>] {
