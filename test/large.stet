@@ -1,5 +1,5 @@
 // Runs the package at sizes far beyond a real keymap's, checks the totals and prints the times.
-import chords { Dispatcher, Mode, Output, shadows }
+import chords { Dispatcher, Mode, Output, Timeout, shadows }
 import random
 
 type Totals { commands: Int = 0, consumed: Int = 0, unused: Int = 0 }
@@ -14,8 +14,12 @@ fn Totals.add(edit self, output: Output<Int, Int>) {
   }
 }
 
-fn dispatched(take modes: List<Mode<Int, Int>>, input: [Int]) -> Totals {
-  var keys = Dispatcher(modes, timeout: 1s), totals = Totals {}
+fn dispatched(
+  take modes: List<Mode<Int, Int>>,
+  input: [Int],
+  half_typed_timeout: Timeout?,
+) -> Totals {
+  var keys = Dispatcher(modes, timeout: 1s, half_typed_timeout), totals = Totals {}
   for symbol in input {
     keys.feed([symbol], 0s, (output, edit _) => totals.add(output))
   }
@@ -26,7 +30,7 @@ fn dispatched(take modes: List<Mode<Int, Int>>, input: [Int]) -> Totals {
 }
 
 // Four modes bind the same 50,000 sequences of three steps, so the top one hides all the rest.
-fn many_bindings() {
+fn many_bindings(half_typed_timeout: Timeout?) {
   var start = Clock.monotonic(), modes = List<Mode<Int, Int>>()
   for layer in 0..4 {
     var mode = Mode<Int, Int>("layer {layer}")
@@ -43,21 +47,26 @@ fn many_bindings() {
   var rng = random.new(1)
   input = List.filled_by(1_000_000, _ => rng.below(60))
   start = Clock.monotonic()
-  totals = dispatched(modes, input)
+  totals = dispatched(modes, input, half_typed_timeout)
   Console.print("1,000,000 chords fired {totals.commands} commands in {Clock.monotonic() - start}")
 }
 
 // The worst case: a long binding that keeps failing at its last step.
-fn long_binding() {
+fn long_binding(half_typed_timeout: Timeout?) {
   var mode = Mode<Int, Int>("long")
   mode.bind(List.filled(999, [0].list()) + [[1].list()], 0)
   start = Clock.monotonic()
-  totals = dispatched([mode], List.filled(10_000, 0) + [1])
+  totals = dispatched([mode], List.filled(10_000, 0) + [1], half_typed_timeout)
   if totals.commands != 1 or totals.consumed != 1000 { panic("the long binding didn't fire once") }
   Console.print("10,000 chords against a binding of 1,000 steps in {Clock.monotonic() - start}")
 }
 
 fn main() {
-  many_bindings()
-  long_binding()
+  Console.print("With one timeout:")
+  many_bindings(half_typed_timeout: none)
+  long_binding(half_typed_timeout: none)
+
+  Console.print("With a second timeout:")
+  many_bindings(half_typed_timeout: 5s)
+  long_binding(half_typed_timeout: 5s)
 }

@@ -1,6 +1,6 @@
 // Compares the package with a slow model, which is written from the README's rules and calls none
 // of the package's code.
-import chords { Dispatcher, Mode, Output, shadows }
+import chords { Dispatcher, Mode, Output, Timeout, shadows }
 import sim
 
 // A chord is a number whose bits are its symbols, so 0 is the empty chord and 3 has two symbols.
@@ -57,6 +57,7 @@ fn Plan.switches_after(self, outputs: Int) -> Bool { @switches[outputs % @switch
 type Model {
   plan: Plan,
   timeout: Duration,
+  half_typed_timeout: Duration?,
   turn: Int = 0,
   pending: List<Int> = [],
   fed_at: Duration = 0s,
@@ -83,8 +84,13 @@ fn Model.resolve(edit self, may_wait: Bool) {
   }
 }
 
+fn Model.current_timeout(self) -> Duration {
+  is_half_typed = not @stack().flatten().any(steps => @pending.starts_with(steps))
+  if is_half_typed and @half_typed_timeout is some(second) { second } else { @timeout }
+}
+
 fn Model.tick(edit self, now: Duration) {
-  if now - @fed_at >= @timeout { @resolve(may_wait: false) }
+  if now - @fed_at >= @current_timeout() { @resolve(may_wait: false) }
 }
 
 fn Model.feed(edit self, bits: Int, now: Duration) {
@@ -140,8 +146,10 @@ fn Recorder.handle(edit self, output: Output<Int, Command>, edit modes: List<Mod
 test "dispatch agrees with the model, through timeouts and mode changes" (_seed: Int) {
   plan = random_plan()
   unit = sim.one_of([1us, 5ms, 1s, 10h])
-  var keys = Dispatcher(modes_of(plan.stack(0)), unit * 3)
-  var real = Recorder { plan }, model = Model { plan, timeout: unit * 3 }
+  timeout = unit * 3
+  half_typed_timeout = sim.one_of<Timeout?>([none, unit, unit * 5, unit * Int.max_value()])
+  var keys = Dispatcher(modes_of(plan.stack(0)), timeout, half_typed_timeout)
+  var real = Recorder { plan }, model = Model { plan, timeout, half_typed_timeout }
   var fed = List<Int>(), now = 0s
   for _ in 0..100 {
     now += unit * [0, 0, 0, 1, 1, 2, 3, -1][Sim.below(8)]
@@ -174,7 +182,7 @@ test "dispatch agrees with the model, through timeouts and mode changes" (_seed:
     expect real.results == model.results
     expect keys.modes.map(mode => mode.bindings.map(binding => binding.command.1)) == model.stack()
     expect keys.deadline()
-      == if model.pending.is_empty() { none } else { model.fed_at + model.timeout }
+      == if model.pending.is_empty() { none } else { model.fed_at + model.current_timeout() }
 
     // These hold whatever the model says.
     pending = keys.pending.map(chord => chord.symbols.sum())
