@@ -256,6 +256,26 @@ fn first_flushed(edit keys: Dispatcher<Int, Int>) -> Output<Int, Int>? {
   first
 }
 
+// After any chord, and whatever a handler does to the modes, the wait goes by what ending it would
+// do. So a command that's next to fire is never held up by the second timeout, and a chord that
+// would be handed back is never cut short by the first.
+pub fn wait_suits_its_ending(
+  edit keys: Dispatcher<Int, Int>,
+  symbols: [Int],
+  now: Duration,
+  edit recorder: Recorder,
+) -> (Duration?, Output<Int, Int>?) {
+  claim match result {
+    (deadline, some(:fired(_, _))) => deadline == now + old keys.timeout
+    (deadline, some(:unused(_))) => deadline == now + old keys.half_typed_timeout
+    (deadline, none) => deadline is none
+  }
+
+  keys.feed(symbols, now, (output, edit modes) => recorder.handle(output, edit modes))
+  deadline = keys.deadline()
+  (deadline, first_flushed(edit keys))
+}
+
 // Once input can't continue, nothing that follows it would have changed its first output.
 proof fn later_input_is_irrelevant(
   modes: Modes,
