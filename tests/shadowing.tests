@@ -1,4 +1,4 @@
-import chords { shadows }
+import chords { Chord, Mode, Symbol, shadows }
 import ./helpers { mode_of }
 
 fn report(low: [Str], middle: [Str], top: [Str]) -> Text {
@@ -34,4 +34,46 @@ test "a mode that's stacked twice hides its own lower copy" {
 test "a shadow prints as a sentence" {
   found = shadows([mode_of("base", ["^x s"]), mode_of("cua", ["^x"])])
   expect "{found[0]}" == "^+x s (base(^x s), in base) is hidden by ^+x (cua(^x), in cua)"
+}
+
+// The printed report for a mode named base, below one named top.
+fn printed<S: Symbol + Shown>(base: [List<List<S>>], top: [List<List<S>>]) -> List<Text> {
+  var modes = [Mode<S, Text>("base"), Mode<S, Text>("top")]
+  for steps in base { modes[0].bind(steps, "old") }
+  for steps in top { modes[1].bind(steps, "new") }
+  shadows(modes).map(shadow => "{shadow}")
+}
+
+test "a hidden space shows in the report, though its chord still prints as a space" {
+  expect printed<Char>([[[' '], ['f']]], [[[' ']]])
+    == [`" " f (old, in base) is hidden by " " (new, in top)`]
+  expect "{Chord<Char>([' '])}" == " "
+}
+
+test "control characters and a plus are quoted in the report, and a backslash isn't" {
+  sequences: List<List<List<Char>>> = [[['\n']], [['\u{1b}']], [['\\']], [['+', 'a']]]
+  expect printed(sequences, sequences) == [
+    `"\n" (old, in base) is hidden by "\n" (new, in top)`,
+    `"\u{1b}" (old, in base) is hidden by "\u{1b}" (new, in top)`,
+    `\ (old, in base) is hidden by \ (new, in top)`,
+    `"+"+a (old, in base) is hidden by "+"+a (new, in top)`,
+  ]
+}
+
+test "a text is quoted as a whole, and the empty chord isn't" {
+  expect printed<Text>([[["page up"], [], [`\"`]]], [[["page up"]]])
+    == [`"page up" () "\\\"" (old, in base) is hidden by "page up" (new, in top)`]
+}
+
+type Key = named(Text) | page_up
+
+Key is Symbol {
+  fn rank(self) -> Text { "{self}" }
+}
+
+test "a symbol of the user's own type is quoted by its text, and a command or a name never is" {
+  var mode = Mode<Key, Text>("my\tmode")
+  mode.bind([[:page_up], [:named("a b")]], `say "hi"`)
+  entry = `page_up "named(\"a b\")" (say "hi", in my` + "\tmode)"
+  expect "{shadows([mode, mode])[0]}" == "{entry} is hidden by {entry}"
 }
