@@ -1,0 +1,112 @@
+// Whatever the symbols are, a person can tell from the report which keys a binding has. So these
+// tests read its text back, with none of the package's code.
+import chords { Chord, Mode, shadows }
+import sim
+
+type Steps = List<List<Text>>
+
+// How both halves of a report's line print these steps.
+fn printed(steps: Steps) -> Text {
+  var mode = Mode<Text, Int>("m")
+  mode.bind(steps, 0)
+  line = "{shadows([mode, mode])[0]}"
+  text = line.cut_text(" (0, in m)").0
+  expect line == "{text} (0, in m) is hidden by {text} (0, in m)"
+  text
+}
+
+// Splits at each separator that isn't inside quotes.
+fn split_outside_quotes(text: Str, separator: Char) -> List<Text> {
+  var parts: List<Text> = [""], is_quoted = false, is_escaped = false
+  for char in text.chars {
+    if char == separator and not is_quoted {
+      parts.push("")
+      continue
+    }
+
+    parts[parts.size - 1].push_char(char)
+    if char == '"' and not is_escaped { is_quoted = not is_quoted }
+    is_escaped = is_quoted and char == '\\' and not is_escaped
+  }
+
+  parts
+}
+
+fn read_symbol(text: Str) -> Text {
+  expect not text.is_empty()
+  if not text.contains("\"") { return text }
+
+  var rest = text.strip_prefix("\"") else panic("a quote in the middle of a symbol")
+  var symbol = ""
+  while rest != "\"" {
+    (char, size) = first_quoted_char(rest) else panic("can't read {text}")
+    symbol.push_char(char)
+    rest = rest[size..]
+  }
+
+  symbol
+}
+
+// The character that the text inside quotes starts with, and how many bytes spell it.
+fn first_quoted_char(text: Str) -> (Char, Int)? {
+  match text.char_list() {
+    ['\\', 'n', ..] => ('\n', 2)
+    ['\\', 'r', ..] => ('\r', 2)
+    ['\\', 't', ..] => ('\t', 2)
+    ['\\', '"', ..] => ('"', 2)
+    ['\\', '\\', ..] => ('\\', 2)
+    ['\\', 'u', '{', ..] => {
+      digits = text[3..].cut('}').0
+      (try Char.of(u32(try digits.parse_digits(16))), digits.size + 4)
+    }
+    [] | ['\\', ..] | ['"', ..] => none
+    [char, ..] => (char, char.utf8_size())
+  }
+}
+
+fn expect_readable(steps: Steps) {
+  text = printed(steps)
+  for char in text.chars { expect 0x20 <= Int(char) < 0x7f or Int(char) > 0x9f }
+
+  read_back: Steps = split_outside_quotes(text, ' ')
+    .map(step => if step == "()" { [] } else { split_outside_quotes(step, '+').map(read_symbol) })
+  expect read_back == steps.map(symbols => Chord(symbols).symbols)
+}
+
+// Pieces that could be mistaken for the report's own marks, or for an escape.
+const pieces: List<Text> = [
+  " ",
+  "+",
+  "\"",
+  "\\",
+  "()",
+  "(",
+  ")",
+  "n",
+  `u{1b}`,
+  "é",
+  "\n",
+  "\r",
+  "\t",
+  "\u{0}",
+  "\u{9b}",
+]
+
+fn random_symbol() -> Text {
+  List.filled_by(Sim.below(4), _ => sim.one_of(pieces)).join("")
+}
+
+test "any sequence of awkward symbols reads back from the report" (_seed: Int) {
+  expect_readable(
+    List.filled_by(1 + Sim.below(4), _ => List.filled_by(Sim.below(4), _ => random_symbol()))
+  )
+}
+
+test "any text reads back from the report" (symbol: Text) { expect_readable([[symbol]]) }
+
+test "each of the first 256 characters reads back, alone or inside a word" {
+  for code in 0..256 {
+    char = Char(u8(code))
+    expect_readable([["{char}"], ["a{char}b"]])
+  }
+}
