@@ -1,9 +1,10 @@
 # Notes
 
 ## Open questions
-- **How should a space, Enter or Esc print in the report?** A symbol prints as its own type does. So
-  as a Char or a Text, a space is a blank, Enter breaks the line, and Esc is sent raw. Quoting them
-  would be clearer, but `"{chord}"` would no longer be the character that was typed.
+- **Should the report quote Unicode's other spaces and invisible characters?** The owner's list of
+  what to quote has "a space", which is taken as U+0020, and says that any other symbol prints as it
+  is. So a no-break space (U+00A0), a zero-width space or a line separator (U+2028) is left bare, and
+  can still look blank, against the aim of rule 10. Quoting them would need a wider list.
 
 ## Rules that must always hold
 1. No input is lost, doubled or reordered. Each chord goes to exactly one command, is handed back or
@@ -23,6 +24,7 @@
    latest chord.
 9. All other pending input is half typed. It waits for just the second timeout after the latest
    chord, unless another chord, a flush or a change of modes comes first.
+10. No symbol shows in the report as a blank or as a raw control character.
 
 ## Other rules
 - The second timeout must be above zero, and may be shorter than the first. Left out, it equals the

@@ -78,6 +78,17 @@ many bindings there are. With four modes of 50,000 bindings, a million chords to
 Stacking a mode that you also keep copies it, which took 0.2 ms for 1,000 bindings and 10 ms for
 50,000. To switch between large modes, `swap` them instead.
 
+## How the report prints
+A space separates steps, `+` joins a chord's symbols, and `()` is the empty chord. A symbol goes in
+double quotes if its own text is empty, is `()`, or holds a space (U+0020), `+`, `"` or a control
+character (U+0000 to U+001F, U+007F to U+009F).
+```
+" " f (find, in base) is hidden by " " (play, in top)
+```
+Inside the quotes it uses `\"`, `\\`, `\n`, `\r` and `\t`, and writes any other control character as
+in `\u{1b}`. Commands and modes' names are never quoted, and nor is a chord that's printed on its
+own, which is still the text that was typed.
+
 ## What's proved
 - No input is lost, doubled or reordered. After any call, the chords given to the handler and then
   those still pending are just those that were fed, however the handler changes the modes, and even

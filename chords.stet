@@ -6,4 +6,4 @@
 
 pub module
 
-part src/chord, src/mode, src/trie, src/layers, src/dispatcher, src/shadowing
+part src/chord, src/mode, src/trie, src/layers, src/dispatcher, src/shadowing, src/quoting

@@ -64,9 +64,11 @@ pub type Chord<S: Symbol> { pub readonly symbols: List<S> }
 Chord is Equal
 
 Chord<S: Symbol + Shown> is Shown {
-  fn text(self) -> Text {
-    if @symbols.is_empty() { "()" } else { @symbols.map(symbol => "{symbol}").join("+") }
-  }
+  fn text(self) -> Text { @text_with(symbol => "{symbol}") }
+}
+
+fn Chord.text_with(self, symbol_text: fn(S) -> Text) -> Text {
+  if @symbols.is_empty() { "()" } else { @symbols.map(symbol_text).join("+") }
 }
 
 // The order of the symbols doesn't matter, and nor do repeats.

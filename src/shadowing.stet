@@ -15,8 +15,8 @@ pub data Shadow<S: Symbol, C: Copy + Owned> {
 
 LayeredBinding<S: Symbol + Shown, C: Copy + Owned + Shown> is Shown {
   fn text(self) -> Text {
-    steps = @binding.steps.map(chord => "{chord}").join(" ")
-    "{steps} ({@binding.command}, in {@mode})"
+    steps = @binding.steps.map(chord => chord.text_with(symbol => quoted_if_needed("{symbol}")))
+    "{steps.join(" ")} ({@binding.command}, in {@mode})"
   }
 }
 

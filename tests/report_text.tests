@@ -10,9 +10,29 @@ fn printed(steps: Steps) -> Text {
   var mode = Mode<Text, Int>("m")
   mode.bind(steps, 0)
   line = "{shadows([mode, mode])[0]}"
-  text = line.cut_text(" (0, in m)").0
+  text = line.first_bytes((line.size - " (0, in m) is hidden by  (0, in m)".size) / 2)
   expect line == "{text} (0, in m) is hidden by {text} (0, in m)"
   text
+}
+
+fn printed_symbol(symbol: Str) -> Text { printed([[symbol]]) }
+
+test printed_symbol {
+  ""             => `""`
+  " (0, in m)"   => `" (0, in m)"`
+  "()"           => `"()"`
+  "\r\t\\"       => `"\r\t\\"`
+  "\u{0}\u{1f}"  => `"\u{0}\u{1f}"`
+  "\u{7f}\u{9f}" => `"\u{7f}\u{9f}"`
+  "é \{'"        => `"é {'"`
+
+  // Nothing else is quoted.
+  `\n`           => `\n`
+  "("            => "("
+  "f()"          => "f()"
+  "!~'é"         => "!~'é"
+  "\u{a0}"       => "\u{a0}"
+  "\u{2028}"     => "\u{2028}"
 }
 
 // Splits at each separator that isn't inside quotes.
