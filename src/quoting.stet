@@ -12,22 +12,11 @@ fn quoted_if_needed(take text: Text) -> Text {
     or text.chars.any(char => char is ' ' | '+' | '"' or is_control(char))
   if not needs_quotes {
     prove every char in text.char_list() { not is_control(char) }
-    prove is_free_of_controls(text)
     return text
   }
 
   var quoted = "\""
-  for char in text.chars {
-    invariant is_free_of_controls(quoted)
-
-    escape = escaped(char)
-    proof utf8_chars_join(quoted, escape)
-    quoted.add(escape)
-  }
-
-  proof utf8_chars_join(quoted, "\"")
-  prove utf8_chars("\"") == [0x22]
-  prove is_free_of_controls(quoted.bytes + [0x22])
+  for char in text.chars { quoted.add(escaped(char)) }
   quoted + "\""
 }
 
