@@ -3,8 +3,8 @@
 ## Open questions
 - **Should the report quote Unicode's other spaces and invisible characters?** The owner's list of
   what to quote has "a space", which is taken as U+0020, and says that any other symbol prints as it
-  is. So a no-break space (U+00A0), a zero-width space or a line separator (U+2028) is left bare, and
-  can still look blank, against the aim of rule 10. Quoting them would need a wider list.
+  is. So a no-break space (U+00A0), a zero-width space or a line separator (U+2028) is left bare,
+  and can still look blank, against the aim of rule 10. Quoting them would need a wider list.
 
 ## Rules that must always hold
 1. No input is lost, doubled or reordered. Each chord goes to exactly one command, is handed back or
@@ -27,8 +27,6 @@
 10. No symbol shows in the report as a blank or as a raw control character.
 
 ## Other rules
-- The second timeout must be above zero, and may be shorter than the first. Left out, it equals the
-  first. Which one applies depends only on what's pending now, and on the stack as it is now.
 - Input that came after a command that changed the modes gets the new modes. Input that came before
   a change from outside, such as a dialog that opens, gets the old ones.
 - Symbols are ordered by the ranks that their type gives them. Two symbols with one rank panic when
@@ -40,4 +38,5 @@
 - If a change of modes from outside fails, the flush before it and the edits that it had made stand.
 - No mode blocks those below it wholesale. To shut them out, take them off the stack.
 - Modes' names needn't differ, and a mode may be stacked twice. The report also gives each layer.
-- The report lists hidden bindings from the bottom mode up, each mode's in the order they were bound.
+- The report lists hidden bindings from the bottom mode up, each mode's in the order they were
+  bound.

@@ -46,9 +46,9 @@ demo/editor.stet is a modal editor, and demo/fighter.stet is a game loop.
 | Call | What it does |
 |-|-|
 | `mode.bind(steps, command)` | Adds a binding. It fails if there are no steps, or the mode already binds them. |
-| `Dispatcher(modes, timeout)` | Takes a list of modes, with the top layer last, and a timeout above zero. |
+| `Dispatcher(modes, timeout, half_typed_timeout)` | Takes a list of modes, with the top layer last, and two timeouts above zero. Left out, the second equals the first. |
 | `feed(symbols, now, handle)` | Takes one chord. It first resolves any input that has timed out. |
-| `tick(now, handle)` | Flushes if the deadline has come. Call it each frame, or set a timer for `deadline()`. |
+| `tick(now, handle)` | Flushes if the deadline has come. Call it each frame, or set a timer for `deadline()` after each call. |
 | `flush(handle)` | Resolves all of the pending input, as if no more will come. |
 | `change_modes(change, handle)` | Flushes in the old modes, and then lets `change` edit the list of modes. |
 | `pending`, `modes`, `deadline()` | The chords that are waiting, the stack, and when the wait ends. |
@@ -70,11 +70,19 @@ before you restart that clock, as for a new round, or pending input will wait fo
   `x b` both work, and so do an upper `g g` and a lower `g`.
 - Input waits while it's the start of a longer binding that isn't hidden. The timeout runs from the
   latest chord, and a chord that comes exactly at the deadline is too late.
+- **Pending input is half typed if no mode binds it or any start of it,** and then waits for
+  `half_typed_timeout`. All other pending input waits for `timeout`. So with `Dispatcher(modes,
+  timeout: 500ms, half_typed_timeout: 5s)`, Ctrl+X waits 5 s for Ctrl+S, and a `g` that's bound
+  waits only 500 ms for `g g`. That goes by what's pending and by the stack as they are now, so it
+  may differ after each chord. The second timeout may be the shorter, and a huge one means forever.
+  It also holds back plain typing, such as a `j` where only `j k` is bound.
 - When the wait ends, the longest match in the highest mode that has one fires. If nothing matches,
   the first chord is handed back. Either way, the rest is tried again.
 
 Each chord, and each output, costs at most one hash lookup per mode for each pending chord, however
 many bindings there are. With four modes of 50,000 bindings, a million chords took about 0.2 s.
+If the two timeouts differ, each `feed`, `tick` and `deadline()` looks the pending input up once
+more, and those chords took about half as long again.
 Stacking a mode that you also keep copies it, which took 0.2 ms for 1,000 bindings and 10 ms for
 50,000. To switch between large modes, `swap` them instead.
 
@@ -98,8 +106,10 @@ own, which is still the text that was typed.
   No output is a binding that's in the report for those modes.
 - Only you change the modes. The stack is just what you gave the new dispatcher, or what a handler
   or `change` last left. `change` is called once, after the flush, and its failure is passed on.
-- The timeout is the one that you gave, and the deadline is one timeout after the latest chord. A
-  chord that comes at or after the deadline never joins the input before it.
+- The timeouts are the ones that you gave. The deadline is the second timeout after the latest chord
+  if the pending input is half typed, and the first otherwise. So it's the first just when ending
+  the wait would begin by firing a command, however the handler changed the modes. A chord that
+  comes at or after the deadline never joins the input before it.
 - A flush leaves nothing pending, and nor does a tick at or after the deadline. An earlier tick
   changes nothing.
 - Input only stays pending while a longer binding could still fire, so it's always shorter than the
@@ -111,18 +121,20 @@ own, which is still the text that was typed.
 - Two chords are equal just when they have the same symbols, and no two symbols of a built-in type
   have the same rank. A mode keeps its name. `bind` fails only as described, with the matching
   error, and then changes nothing.
+- Quoting never leaves a symbol's text empty, starting with a space or holding a control character.
+  That the report quotes each of its symbols is only tested.
 - The calls in the table all end, and don't panic, apart from the two checks at run time below.
 
 **Where the proofs stop.** Your types run the same code, but the proofs aren't run again for them.
-The rules about outputs, the stack, equal chords and calls that end are proved in proved.stet, with
-Int for symbols and commands, and a handler that may put any stack in place after any output. The
-rest are proved for the types and handlers in this project. Nothing covers a panic or a hang in your
-own handler, `change` or `rank`, or running out of memory.
+The rules about outputs, the stack, how a wait ends, equal chords and calls that end are proved in
+proved.stet, with Int for symbols and commands, and a handler that may put any stack in place after
+any output. The rest are proved for the types and handlers in this project. Nothing covers a panic
+or a hang in your own handler, `change` or `rank`, or running out of memory.
 
-**Only tested:** the printed text of chords, errors and the report, and that a deadline stops at the
-largest Duration. Whole sessions are also compared with a plain model, which checks the proofs'
-reading of the rules. The costs above are only measured, by test/large.stet, and no test fails if
-they grow.
+**Only tested:** the printed text of chords, errors and the report, including which symbols are
+quoted and that they can be read back, and that a deadline stops at the largest Duration. Whole
+sessions are also compared with a plain model, which checks the proofs' reading of the rules. The
+costs above are only measured, by test/large.stet, and no test fails if they grow.
 
 **Checked at run time:** a timeout that isn't above zero panics, and so does a chord with two
 different symbols of the same rank. Nothing finds such a tie until both are in one chord, which may
