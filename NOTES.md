@@ -1,30 +1,35 @@
 # Notes
 
 ## Open questions
-- **Should the report quote Unicode's other spaces and invisible characters?** The owner's list of
-  what to quote has "a space", which is taken as U+0020, and says that any other symbol prints as it
-  is. So a no-break space (U+00A0), a zero-width space or a line separator (U+2028) is left bare,
-  and can still look blank, against the aim of rule 10. Quoting them would need a wider list.
+- **Is it all right that the pattern `Chord { symbols }` now needs a `..`?** Old programs are to
+  compile as before, and a binding is to say which of its steps are open. That takes a new field in
+  Chord or in Binding, and Stet refuses a pattern that leaves out a field. It went in Chord, which
+  users can't build field by field, so that a Binding is built, taken apart and printed as before.
 
 ## Rules that must always hold
 1. No input is lost, doubled or reordered. Each chord goes to exactly one command, is handed back or
    is still pending, through failed sequences, timeouts and mode changes.
-2. The right command fires: the longest match in the highest mode that has one. The order in which a
-   chord's symbols are listed makes no difference.
+2. The right command fires: the longest match in the highest mode that has one, then the stricter at
+   the first step where either is stricter, and then the one that was bound first. The order in
+   which a chord's or a step's symbols are listed makes no difference, and nor do repeats.
 3. Input waits only while a longer binding could still fire, and never past its timeout. So pending
    input never outgrows the longest binding.
 4. A flush leaves nothing pending.
-5. The shadowing report tells the truth. A binding that it names never fires, what it blames fires
-   in its place, and every other binding fires when it's typed.
+5. The shadowing report tells the truth. A binding that it names never fires. Typed with a spare
+   symbol in each open step, every other binding fires, and a named one fires what it blames.
 6. Only the caller changes the modes. The stack is just what it was last given or left as, and each
    output goes by that stack, whatever kind of output the change followed.
 7. Each timeout is the one that was given, however short, and a late chord never joins earlier
    input.
-8. Input that is a binding, or starts with one, never waits more than the ordinary timeout after the
-   latest chord.
+8. Input that a binding matches, or matches a start of, never waits more than the ordinary timeout
+   after the latest chord.
 9. All other pending input is half typed. It waits for just the second timeout after the latest
    chord, unless another chord, a flush or a change of modes comes first.
-10. No symbol shows in the report as a blank or as a raw control character.
+10. No symbol shows in the report as a blank or as a raw control character. The owner's list of
+    blank characters, which README.md gives, is the limit.
+11. A command fires only on chords that match its steps, and gets them just as they were fed.
+12. A binding with an open step never takes input from an all-exact binding of the same mode and
+    length that matches it.
 
 ## Other rules
 - Input that came after a command that changed the modes gets the new modes. Input that came before
@@ -36,7 +41,8 @@
   restarts with no flush, the next chord can join input from long before.
 - A deadline stops at the largest Duration, about 36,000 years, so a huge timeout means forever.
 - If a change of modes from outside fails, the flush before it and the edits that it had made stand.
-- No mode blocks those below it wholesale. To shut them out, take them off the stack.
+- A mode blocks those below it wholesale only if it binds the one step `...`.
+- An open step that's printed outside the report also ends in `...`, and its symbols aren't quoted.
 - Modes' names needn't differ, and a mode may be stacked twice. The report also gives each layer.
 - The report lists hidden bindings from the bottom mode up, each mode's in the order they were
   bound.
