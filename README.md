@@ -88,14 +88,16 @@ Stacking a mode that you also keep copies it, which took 0.2 ms for 1,000 bindin
 
 ## How the report prints
 A space separates steps, `+` joins a chord's symbols, and `()` is the empty chord. A symbol goes in
-double quotes if its own text is empty, is `()`, or holds a space (U+0020), `+`, `"` or a control
-character (U+0000 to U+001F, U+007F to U+009F).
+double quotes if its own text is empty, is `()` or `...`, or holds a space (U+0020), `+`, `"`, a
+control character (U+0000 to U+001F, U+007F to U+009F) or one of these blanks: U+00A0, U+1680,
+U+2000 to U+200F, U+2028 to U+202F, U+205F, U+3000 and U+FEFF. **That list is the limit,** so any
+other character prints as it is, even if it doesn't show.
 ```
 " " f (find, in base) is hidden by " " (play, in top)
 ```
-Inside the quotes it uses `\"`, `\\`, `\n`, `\r` and `\t`, and writes any other control character as
-in `\u{1b}`. Commands and modes' names are never quoted, and nor is a chord that's printed on its
-own, which is still the text that was typed.
+Inside the quotes it uses `\"`, `\\`, `\n`, `\r` and `\t`, and writes any other control character, or
+one of those blanks, as in `\u{1b}`. Commands and modes' names are never quoted, and nor is a chord
+that's printed on its own, which is still the text that was typed.
 
 ## What's proved
 - No input is lost, doubled or reordered. After any call, the chords given to the handler and then

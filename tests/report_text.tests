@@ -25,15 +25,46 @@ test printed_symbol {
   "\u{0}\u{1f}"  => `"\u{0}\u{1f}"`
   "\u{7f}\u{9f}" => `"\u{7f}\u{9f}"`
   "é \{'"        => `"é {'"`
+  "..."          => `"..."`
+  "\u{a0}"       => `"\u{a0}"`
+  "a\u{2028}"    => `"a\u{2028}"`
 
   // Nothing else is quoted.
   `\n`           => `\n`
   "("            => "("
   "f()"          => "f()"
   "!~'é"         => "!~'é"
-  "\u{a0}"       => "\u{a0}"
-  "\u{2028}"     => "\u{2028}"
+  ".."           => ".."
+  "...."         => "...."
+  "…"            => "…"
 }
+
+test "just the listed blanks are escaped, and their neighbors aren't" {
+  blanks: List<(Int, Int)> = [
+    (0xa0, 0xa0),
+    (0x1680, 0x1680),
+    (0x2000, 0x200f),
+    (0x2028, 0x202f),
+    (0x205f, 0x205f),
+    (0x3000, 0x3000),
+    (0xfeff, 0xfeff),
+  ]
+
+  for (first, last) in blanks {
+    for code in first..=last {
+      expect printed_symbol(text_of(code)) == "\"\\u\{{code.hex(1)}\}\""
+    }
+
+    expect printed_symbol(text_of(last + 1)) == text_of(last + 1)
+
+    // The one before U+00A0 is a control character.
+    if first != 0xa0 {
+      expect printed_symbol(text_of(first - 1)) == text_of(first - 1)
+    }
+  }
+}
+
+fn text_of(code: Int) -> Text { "{Char.of(u32(code)) else panic("not a character")}" }
 
 // Splits at each separator that isn't inside quotes.
 fn split_outside_quotes(text: Str, separator: Char) -> List<Text> {
@@ -110,6 +141,10 @@ const pieces: List<Text> = [
   "\t",
   "\u{0}",
   "\u{9b}",
+  "\u{a0}",
+  "\u{feff}",
+  ".",
+  "...",
 ]
 
 fn random_symbol() -> Text {
