@@ -30,3 +30,15 @@ test "the trie agrees with a search of the list" (
     expect found.can_grow == bound.any(steps => steps.size > size and steps.starts_with(input))
   }
 }
+
+type Small = Int where 0 <= it <= 4
+
+test "an exact step accepts the same set, and an open one any set that has its symbols" (
+  step: List<Small>,
+  fed: List<Small>,
+) {
+  listed = step.map(symbol => Int(symbol))
+  chord = Chord(fed.map(symbol => Int(symbol)))
+  expect Chord(listed).accepts(chord) == (Set.of(step) == Set.of(fed))
+  expect Chord.open(listed).accepts(chord) == Set.of(fed).has_all(Set.of(step))
+}

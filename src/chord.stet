@@ -59,7 +59,10 @@ pub Text is Symbol {
 
 // A set of symbols that arrive together as one step, in order of rank. It may be empty, as when a
 // stick goes back to neutral.
-pub type Chord<S: Symbol> { pub readonly symbols: List<S> }
+//
+// A binding's steps are chords too, and those may be open. A chord that was fed never is.
+pub type Chord<S: Symbol> { pub readonly symbols: List<S>, pub readonly is_open: Bool }
+  claim @symbols.strictly_sorted((a, b) => a.rank() < b.rank())
 
 Chord is Equal
 
@@ -68,13 +71,16 @@ Chord<S: Symbol + Shown> is Shown {
 }
 
 fn Chord.text_with(self, symbol_text: fn(S) -> Text) -> Text {
-  if @symbols.is_empty() { "()" } else { @symbols.map(symbol_text).join("+") }
+  var parts = @symbols.map(symbol_text)
+  if @is_open { parts.push("...") }
+  if parts.is_empty() { "()" } else { parts.join("+") }
 }
 
 // The order of the symbols doesn't matter, and nor do repeats.
 pub fn Chord.new(symbols: [S]) -> Chord<S> {
   claim every symbol: S { result.symbols.has(symbol) == symbols.has(symbol) }
   claim result.symbols.strictly_sorted((a, b) => a.rank() < b.rank())
+  claim not result.is_open
 
   var ranked = symbols.sorted_by(symbol => symbol.rank())
   ranked.dedup()
@@ -84,5 +90,43 @@ pub fn Chord.new(symbols: [S]) -> Chord<S> {
     if not ranked[at - 1].rank() < ranked[at].rank() { panic("two symbols have the same rank") }
   }
 
-  Chord { symbols: ranked }
+  Chord { symbols: ranked, is_open: false }
+}
+
+// An open step, for `Mode.bind_steps`. It matches every chord that has all of these symbols,
+// whatever else it has. With no symbols it matches any chord, even the empty one.
+pub fn Chord.open(symbols: [S]) -> Chord<S> {
+  claim result.symbols == Chord(symbols).symbols and result.is_open
+
+  Chord { ..Chord(symbols), is_open: true }
+}
+
+fn Chord.accepts(self, chord: Chord<S>) -> Bool {
+  claim result == @matches(chord)
+
+  if @is_open { chord.has_all_of(self) } else { self == chord }
+}
+
+// Both lists are in order of rank, so one pass will do. It doesn't ask for the ranks, since a
+// Text's is a copy.
+fn Chord.has_all_of(self, other: Chord<S>) -> Bool {
+  claim result == every symbol in other.symbols { @symbols.has(symbol) }
+
+  var found: Size = 0
+  for symbol in @symbols {
+    if found == other.symbols.size { break }
+    if symbol == other.symbols[found] { found += 1 }
+  }
+
+  found == other.symbols.size
+}
+
+// Whether this step matches the chord. An open `chord` stands for its symbols and a spare one that
+// no step lists, so a step matches it just when it matches every chord that `chord` does.
+pub spec fn Chord.matches(self, chord: Chord<S>) -> Bool {
+  if @is_open {
+    every symbol in @symbols { chord.symbols.has(symbol) }
+  } else {
+    self == chord
+  }
 }

@@ -21,6 +21,21 @@ test "a chord prints its symbols in order of rank" {
   expect "{Chord<Button>([])}" == "()"
 }
 
+test "an open step is a set too, which differs from the exact one and prints with dots" {
+  step = Chord<Button>.open([:punch, :down, :punch])
+  exact = Chord<Button>([:down, :punch])
+  expect step.is_open and not exact.is_open
+  expect step.symbols == exact.symbols and step != exact
+  expect step == Chord<Button>.open([:down, :punch])
+  expect "{step}" == "down+punch+..."
+  expect "{Chord<Button>.open([])}" == "..."
+}
+
+test "a chord of three dots or a no-break space still prints as that text" {
+  expect "{Chord<Text>(["..."])}" == "..."
+  expect "{Chord<Text>(["\u{a0}"])}" == "\u{a0}"
+}
+
 test "numbers, characters and texts are symbols already" {
   expect Chord<Int>([3, -1, 3]).symbols == [-1, 3]
   expect Chord<u8>([3, 1]).symbols == [1, 3]
