@@ -6,4 +6,11 @@
 
 pub module
 
-part src/chord, src/mode, src/trie, src/layers, src/dispatcher, src/shadowing, src/quoting
+part src/chord
+part src/mode
+part src/matching
+part src/trie
+part src/layers
+part src/dispatcher
+part src/shadowing
+part src/quoting

@@ -26,7 +26,7 @@ test "the trie agrees with a search of the list" (
     input = chords_of(digits[..size])
     found = mode.look_up(input)
     matches = bound.filter(steps => input.starts_with(steps))
-    expect found.longest.map(at => bound[at]) == matches.max_by(steps => steps.size)
+    expect found.best.map(at => bound[at]) == matches.max_by(steps => steps.size)
     expect found.can_grow == bound.any(steps => steps.size > size and steps.starts_with(input))
   }
 }

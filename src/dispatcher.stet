@@ -193,7 +193,7 @@ pub spec fn is_next_output<S: Symbol, C: Copy + Owned>(
     :fired(command, consumed) => any layer, mode in modes {
       any index, binding in mode.bindings {
         is_best_match(modes, layer, index, input)
-          and binding.steps == consumed
+          and consumed == input[..binding.steps.size]
           and identical(binding.command, command)
       }
     }

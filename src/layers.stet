@@ -7,7 +7,7 @@ type Place { layer: Size, index: Size }
 type Decision = wait | fire(Place) | hand_back
 
 // The highest mode that can use the input decides. It waits if it has a longer binding and more
-// input may come, and otherwise fires its longest match. So a mode can delay a shorter binding
+// input may come, and otherwise fires its best match. So a mode can delay a shorter binding
 // below it, but a mode is never kept waiting by one below it.
 fn decide<S: Symbol, C: Copy + Owned>(
   modes: [Mode<S, C>],
@@ -23,13 +23,14 @@ fn decide<S: Symbol, C: Copy + Owned>(
   for layer, mode in reverse modes {
     found = mode.look_up(input)
     if may_wait and found.can_grow { return :wait }
-    if found.longest is some(index) { return :fire(Place { layer, index }) }
+    if found.best is some(index) { return :fire(Place { layer, index }) }
   }
 
   :hand_back
 }
 
-// Whether a mode above this layer binds the sequence, or the start of it.
+// Whether a mode above this layer binds the sequence, or the start of it. For a sequence with open
+// steps, that takes one binding that matches every input that it does, or a start of each.
 pub spec fn is_hidden<S: Symbol, C: Copy + Owned>(
   modes: [Mode<S, C>],
   layer: Int,
@@ -38,21 +39,20 @@ pub spec fn is_hidden<S: Symbol, C: Copy + Owned>(
   any higher, mode in modes { higher > layer and mode.matches(steps) }
 }
 
-// Whether the input is the start of a longer binding that isn't hidden.
+// Whether the input is the start of a longer binding, and no higher mode would take it if the rest
+// of that binding were typed.
 pub spec fn can_continue<S: Symbol, C: Copy + Owned>(
   modes: [Mode<S, C>],
   input: [Chord<S>],
 ) -> Bool {
   any layer, mode in modes {
     any binding in mode.bindings {
-      input.size < binding.steps.size
-        and input.is_prefix_of(binding.steps)
-        and not is_hidden(modes, layer, binding.steps)
+      binding.extends(input) and not is_hidden(modes, layer, input + binding.steps[input.size..])
     }
   }
 }
 
-// Whether a binding is the input's longest match in the highest mode that has one.
+// Whether a binding wins the input in the highest mode that has a match.
 pub spec fn is_best_match<S: Symbol, C: Copy + Owned>(
   modes: [Mode<S, C>],
   layer: Int,
@@ -60,6 +60,6 @@ pub spec fn is_best_match<S: Symbol, C: Copy + Owned>(
   input: [Chord<S>],
 ) -> Bool {
   0 <= layer < modes.size
-    and modes[layer].is_longest_match(index, input)
+    and modes[layer].is_winner(index, input)
     and not is_hidden(modes, layer, input)
 }

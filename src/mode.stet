@@ -1,6 +1,6 @@
 part of chords
 
-// A sequence of one or more chords, and the command that it fires.
+// A sequence of one or more steps, and the command that it fires. Each step says if it `is_open`.
 pub data Binding<S: Symbol, C: Copy + Owned> { steps: List<Chord<S>>, command: C }
 
 // A named set of bindings, which are listed in the order that they were added.
@@ -8,6 +8,7 @@ pub type Mode<S: Symbol, C: Copy + Owned> {
   pub readonly name: Text,
   pub readonly bindings: List<Binding<S, C>>,
   trie: Trie<S>,
+  open_bindings: List<Size>,
 }
   claim every binding in @bindings { binding.steps.size > 0 }
   // No sequence is bound twice.
@@ -24,6 +25,9 @@ pub type Mode<S: Symbol, C: Copy + Owned> {
   claim every node in @trie.nodes {
     node.path.size == 0 or any binding in @bindings { node.path.is_prefix_of(binding.steps) }
   }
+  // `open_bindings` has the position of every binding that has an open step.
+  claim every at in @open_bindings { at < @bindings.size }
+  claim every at, binding in @bindings { binding.is_exact() or @open_bindings.has(at) }
   // The report names a mode as it was first named.
   claim every method { @name == old @name }
 
@@ -42,7 +46,7 @@ pub fn Mode.new(take name: Text) -> Mode<S, C> {
   claim result.name == old name and result.bindings.is_empty()
   claim never panics
 
-  Mode { name, bindings: [], trie: Trie.new() }
+  Mode { name, bindings: [], trie: Trie.new(), open_bindings: [] }
 }
 
 // Binds a sequence to a command. Each step lists a chord's symbols, as in `[[:ctrl, :k], [:c]]`.
@@ -62,40 +66,69 @@ pub fn Mode.bind(edit self, steps: [List<S>], take command: C) fails BindError {
   claim never panics except [Chord.new]
   claim terminates
 
-  chords = steps.map(symbols => Chord(symbols))
-  if chords.is_empty() { fail :no_steps }
-  if @trie.has(chords) { fail :already_bound }
-  @trie.add(chords, @bindings.size)
-  @bindings.push(Binding { steps: chords, command })
+  @bind_steps(steps.map(symbols => Chord(symbols)), command)
+}
+
+// Like `bind`, but any step may be open, as in `[Chord([:f]), Chord.open([])]`. Two bindings are
+// only the same if they're also open in the same places.
+pub fn Mode.bind_steps(edit self, take steps: List<Chord<S>>, take command: C) fails BindError {
+  spec sequence = old steps
+
+  claim fails == (sequence.is_empty() or any binding in old @bindings { binding.steps == sequence })
+  claim (fails :no_steps) == sequence.is_empty()
+  claim if fails { identical(self, old self) }
+  claim if succeeds {
+    identical(@bindings, old @bindings + [Binding { steps: sequence, command: old command }])
+  }
+
+  claim never panics
+  claim terminates
+
+  if steps.is_empty() { fail :no_steps }
+  if @trie.has(steps) { fail :already_bound }
+  @trie.add(steps, @bindings.size)
+  if steps.any(step => step.is_open) { @open_bindings.push(@bindings.size) }
+  @bindings.push(Binding { steps, command })
 }
 
 fn Mode.look_up(self, input: [Chord<S>]) -> Lookup {
   claim result.can_grow == @extends(input)
-  claim if result.longest is some(index) {
-    @is_longest_match(index, input)
-  } else {
-    not @matches(input)
+  claim if result.best is some(index) { @is_winner(index, input) } else { not @matches(input) }
+
+  // The trie only finds steps that equal their chords, so each open binding is tried as well.
+  var found = @trie.look_up(input)
+  for index in @open_bindings {
+    steps = @bindings[index].steps
+    if steps.size > input.size {
+      found.can_grow = found.can_grow or steps_accept(steps, input)
+    } else if steps_accept(steps, input) {
+      if found.best is some(best) and not @prefers(index, best) { continue }
+      found.best = index
+    }
   }
 
-  @trie.look_up(input)
+  found
 }
 
-// Whether the input starts with one of this mode's bindings.
+// Whether one of this mode's bindings matches the input, or a start of it.
 pub spec fn Mode.matches(self, input: [Chord<S>]) -> Bool {
-  any binding in @bindings { binding.steps.is_prefix_of(input) }
+  any binding in @bindings { binding.matches(input) }
 }
 
 // Whether the input is the start of a longer binding of this mode.
 pub spec fn Mode.extends(self, input: [Chord<S>]) -> Bool {
-  any binding in @bindings {
-    input.size < binding.steps.size and input.is_prefix_of(binding.steps)
-  }
+  any binding in @bindings { binding.extends(input) }
 }
 
 pub spec fn Mode.is_longest_match(self, index: Int, input: [Chord<S>]) -> Bool {
-  0 <= index < @bindings.size
-    and @bindings[index].steps.is_prefix_of(input)
-    and every other in @bindings {
-      if other.steps.is_prefix_of(input) { other.steps.size <= @bindings[index].steps.size }
-    }
+  0 <= index < @bindings.size and @bindings[index].matches(input) and every other in @bindings {
+    if other.matches(input) { other.steps.size <= @bindings[index].steps.size }
+  }
+}
+
+// Whether a binding matches, and wins over each other one of this mode that does.
+pub spec fn Mode.is_winner(self, index: Int, input: [Chord<S>]) -> Bool {
+  @is_longest_match(index, input) and every at, other in @bindings {
+    if at != index and other.matches(input) { @outranks(index, at) }
+  }
 }

@@ -7,7 +7,8 @@ pub data LayeredBinding<S: Symbol, C: Copy + Owned> {
   binding: Binding<S, C>,
 }
 
-// `hidden` can never fire. If its sequence is typed, the command that fires first is `hidden_by`.
+// `hidden` can never fire. If its sequence is typed, with a spare symbol in each open step, the
+// command that fires first is `hidden_by`.
 pub data Shadow<S: Symbol, C: Copy + Owned> {
   hidden: LayeredBinding<S, C>,
   hidden_by: LayeredBinding<S, C>,
@@ -25,7 +26,8 @@ Shadow<S: Symbol + Shown, C: Copy + Owned + Shown> is Shown {
 }
 
 // Lists the bindings that can never fire in this stack, from the bottom mode up. A binding is
-// hidden when a higher mode binds its sequence, or the start of it.
+// hidden when one binding of a higher mode matches every input that it does, or a start of each.
+// It's assumed that there's always a spare symbol, so no number of exact steps covers an open one.
 pub fn shadows<S: Symbol, C: Copy + Owned>(modes: [Mode<S, C>]) -> List<Shadow<S, C>> {
   claim every shadow in result { is_true_shadow(modes, shadow) }
   claim every layer, mode in modes {
@@ -45,7 +47,8 @@ pub fn shadows<S: Symbol, C: Copy + Owned>(modes: [Mode<S, C>]) -> List<Shadow<S
     for index, binding in mode.bindings {
       invariant every shadow in report { shadow.hidden.place_in(modes) < (layer, index) }
 
-      // The report asks what dispatch would do, so that the two can't drift apart.
+      // The report asks what dispatch would do, so that the two can't drift apart. As input,
+      // an open step acts like a chord of its symbols and a spare one.
       if decide(modes, binding.steps, may_wait: false) is :fire(winner) and winner.layer != layer {
         hidden = binding_at(modes, Place { layer, index })
         report.push(Shadow { hidden, hidden_by: binding_at(modes, winner) })

@@ -27,9 +27,10 @@ type Node<S: Symbol> {
   path: ProofOnly<List<Chord<S>>>,
 }
 
-// What a mode makes of some input. `longest` is its longest binding that the input starts with, and
-// `can_grow` says whether it has a longer binding that starts with all of the input.
-type Lookup { longest: Size?, can_grow: Bool }
+// What a mode makes of some input. `best` is the winner among its bindings that match a start of
+// the input, and `can_grow` says whether it has a longer binding whose start matches all of the
+// input.
+type Lookup { best: Size?, can_grow: Bool }
 
 fn Trie.new() -> Trie<S> { Trie { nodes: [Node { path: proof_only([]) }] } }
 
@@ -76,23 +77,24 @@ fn Trie.has(self, steps: [Chord<S>]) -> Bool {
   @nodes[node].binding is not none
 }
 
+// Finds only the bindings whose steps equal the input's chords, of which the longest is the best.
 fn Trie.look_up(self, input: [Chord<S>]) -> Lookup {
   claim result.can_grow == any node in @nodes {
     input.size < node.path.size and input.is_prefix_of(node.path)
   }
 
-  claim @is_last_binding_on(input, result.longest)
+  claim @is_last_binding_on(input, result.best)
 
   var node: Size = 0, longest = @nodes[0].binding
   for at, chord in input {
     invariant node < @nodes.size and @nodes[node].path == input[..at]
     invariant @is_last_binding_on(input[..at], longest)
 
-    node = @nodes[node].children.get(chord) else return Lookup { longest, can_grow: false }
+    node = @nodes[node].children.get(chord) else return Lookup { best: longest, can_grow: false }
     longest = @nodes[node].binding else longest
   }
 
-  Lookup { longest, can_grow: not @nodes[node].children.is_empty() }
+  Lookup { best: longest, can_grow: not @nodes[node].children.is_empty() }
 }
 
 // The only change since `before` is new nodes, with no bindings, on the way to `steps`.

@@ -1,7 +1,7 @@
 // A short way to write bindings, input and output. Spaces separate steps and each character is a
 // symbol, so "^x s" is the chord of ^ and x, and then s. A command is its mode's name and its
-// steps.
-import chords { Dispatcher, Mode, Output }
+// steps. In a binding, a step that ends in "..." is open.
+import chords { Chord, Dispatcher, Mode, Output }
 
 pub type Keys = Dispatcher<Char, Text>
 
@@ -9,8 +9,16 @@ pub fn steps_of(text: Str) -> List<List<Char>> { text.words().map(word => word.c
 
 pub fn mode_of(name: Str, sequences: [Str]) -> Mode<Char, Text> {
   var mode = Mode<Char, Text>(name)
-  for sequence in sequences { mode.bind(steps_of(sequence), "{name}({sequence})") }
+  for sequence in sequences {
+    mode.bind_steps(sequence.words().map(step_of), "{name}({sequence})")
+  }
+
   mode
+}
+
+fn step_of(word: Str) -> Chord<Char> {
+  listed = word.strip_suffix("...") else return Chord(word.char_list())
+  Chord.open(listed.char_list())
 }
 
 pub fn shown(output: Output<Char, Text>) -> Text {
