@@ -3,19 +3,19 @@
 import chords { Chord, Mode, shadows }
 import sim
 
-type Steps = List<List<Text>>
+type Steps = List<Chord<Text>>
 
 // How both halves of a report's line print these steps.
 fn printed(steps: Steps) -> Text {
   var mode = Mode<Text, Int>("m")
-  mode.bind(steps, 0)
+  mode.bind_steps(steps, 0)
   line = "{shadows([mode, mode])[0]}"
   text = line.first_bytes((line.size - " (0, in m) is hidden by  (0, in m)".size) / 2)
   expect line == "{text} (0, in m) is hidden by {text} (0, in m)"
   text
 }
 
-fn printed_symbol(symbol: Str) -> Text { printed([[symbol]]) }
+fn printed_symbol(symbol: Str) -> Text { printed([Chord<Text>([symbol])]) }
 
 test printed_symbol {
   ""             => `""`
@@ -115,13 +115,21 @@ fn first_quoted_char(text: Str) -> (Char, Int)? {
   }
 }
 
+// A step's symbols, and whether it's open.
+fn read_step(text: Str) -> (List<Text>, Bool) {
+  if text == "()" { return ([], false) }
+  var parts = split_outside_quotes(text, '+')
+  is_open = parts[parts.size - 1] == "..."
+  if is_open { _ = parts.pop() }
+  (parts.map(read_symbol), is_open)
+}
+
 fn expect_readable(steps: Steps) {
   text = printed(steps)
   for char in text.chars { expect 0x20 <= Int(char) < 0x7f or Int(char) > 0x9f }
 
-  read_back: Steps = split_outside_quotes(text, ' ')
-    .map(step => if step == "()" { [] } else { split_outside_quotes(step, '+').map(read_symbol) })
-  expect read_back == steps.map(symbols => Chord(symbols).symbols)
+  expect split_outside_quotes(text, ' ').map(read_step)
+    == steps.map(step => (step.symbols, step.is_open))
 }
 
 // Pieces that could be mistaken for the report's own marks, or for an escape.
@@ -151,17 +159,22 @@ fn random_symbol() -> Text {
   List.filled_by(Sim.below(4), _ => sim.one_of(pieces)).join("")
 }
 
-test "any sequence of awkward symbols reads back from the report" (_seed: Int) {
-  expect_readable(
-    List.filled_by(1 + Sim.below(4), _ => List.filled_by(Sim.below(4), _ => random_symbol()))
-  )
+fn random_step() -> Chord<Text> {
+  symbols = List.filled_by(Sim.below(4), _ => random_symbol())
+  if Sim.below(2) == 0 { Chord(symbols) } else { Chord.open(symbols) }
 }
 
-test "any text reads back from the report" (symbol: Text) { expect_readable([[symbol]]) }
+test "any sequence of awkward symbols reads back from the report" (_seed: Int) {
+  expect_readable(List.filled_by(1 + Sim.below(4), _ => random_step()))
+}
+
+test "any text reads back from the report" (symbol: Text) {
+  expect_readable([Chord([symbol]), Chord.open([symbol])])
+}
 
 test "each of the first 256 characters reads back, alone or inside a word" {
   for code in 0..256 {
     char = Char(u8(code))
-    expect_readable([["{char}"], ["a{char}b"]])
+    expect_readable([Chord<Text>(["{char}"]), Chord<Text>(["a{char}b"])])
   }
 }

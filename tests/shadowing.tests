@@ -1,4 +1,4 @@
-import chords { Chord, Mode, Symbol, shadows }
+import chords { Chord, Dispatcher, Mode, Symbol, shadows }
 import ./helpers { mode_of }
 
 fn report(low: [Str], middle: [Str], top: [Str]) -> Text {
@@ -10,19 +10,28 @@ fn report(low: [Str], middle: [Str], top: [Str]) -> Text {
 
 test report {
   // The same sequence, or the start of it, hides a binding below.
-  ["^s", "q"], [], ["s^"]                => "low(^s) by top(s^)"
-  ["g g", "g t"], ["g"], []              => "low(g g) by middle(g), low(g t) by middle(g)"
+  ["^s", "q"], [], ["s^"]                           => "low(^s) by top(s^)"
+  ["g g", "g t"], ["g"], []                         => "low(g g) by middle(g), low(g t) by middle(g)"
 
   // These can all fire.
-  ["g", "g g"], [], []                   => ""
-  ["g"], ["g g"], ["g g g"]              => ""
-  ["x a"], ["x b"], ["x c"]              => ""
-  ["^s"], ["s"], ["^"]                   => ""
+  ["g", "g g"], [], []                              => ""
+  ["g"], ["g g"], ["g g g"]                         => ""
+  ["x a"], ["x b"], ["x c"]                         => ""
+  ["^s"], ["s"], ["^"]                              => ""
 
   // The blame goes to the binding that really fires, and never to one that's hidden itself.
-  ["a b c"], ["a b"], ["a"]              => "low(a b c) by top(a), middle(a b) by top(a)"
-  ["a b c"], ["a"], ["a b"]              => "low(a b c) by top(a b)"
-  ["a b c"], [], ["a", "a b", "a b c d"] => "low(a b c) by top(a b)"
+  ["a b c"], ["a b"], ["a"]                         => "low(a b c) by top(a), middle(a b) by top(a)"
+  ["a b c"], ["a"], ["a b"]                         => "low(a b c) by top(a b)"
+  ["a b c"], [], ["a", "a b", "a b c d"]            => "low(a b c) by top(a b)"
+
+  // An open step hides any step that lists its symbols, but no exact steps hide an open one.
+  ["ab", "ab... c", "b...", "..."], [], ["a..."]    => "low(ab) by top(a...), low(ab... c) by top(a...)"
+  ["a..."], ["ab..."], ["a", "ab", "a... ..."]      => ""
+
+  // Of those that hide all of it, the blame goes to the highest, longest, strictest and first.
+  ["a b"], ["a b"], ["..."]                         => "low(a b) by top(...), middle(a b) by top(...)"
+  ["a b"], [], ["a", "... ..."]                     => "low(a b) by top(... ...)"
+  ["abc..."], [], ["a...", "bc...", "ab...", "abc"] => "low(abc...) by top(bc...)"
 }
 
 test "a mode that's stacked twice hides its own lower copy" {
@@ -76,4 +85,74 @@ test "a symbol of the user's own type is quoted by its text, and a command or a 
   mode.bind([[:page_up], [:named("a b")]], `say "hi"`)
   entry = `page_up "named(\"a b\")" (say "hi", in my` + "\tmode)"
   expect "{shadows([mode, mode])[0]}" == "{entry} is hidden by {entry}"
+}
+
+fn lines_of(modes: [Mode<Text, Text>]) -> List<Text> { shadows(modes).map(shadow => "{shadow}") }
+
+test "a dialog that takes any chord hides everything below it" {
+  var base = Mode<Text, Text>("base"), dialog = Mode<Text, Text>("dialog")
+  base.bind([["x"]], "cut")
+  base.bind([["g"], ["g"]], "top")
+  dialog.bind_steps([Chord.open([])], "swallow")
+  dialog.bind([["esc"]], "close")
+  expect lines_of([base, dialog]) == [
+    "x (cut, in base) is hidden by ... (swallow, in dialog)",
+    "g g (top, in base) is hidden by ... (swallow, in dialog)",
+  ]
+
+  expect fired_at_once([base, dialog], [["x"], ["g"], ["esc"]]) == ["swallow", "swallow", "close"]
+}
+
+// The command that each chord fires, which mustn't wait.
+fn fired_at_once(modes: List<Mode<Text, Text>>, input: [List<Text>]) -> List<Text> {
+  var keys = Dispatcher(modes, 500ms, 5s), commands = List<Text>()
+  for symbols in input {
+    keys.feed(symbols, 0s, (output, edit _) => {
+      :fired(command, _) = output else panic("a chord was handed back")
+      commands.push(command)
+    })
+
+    expect keys.pending.is_empty()
+  }
+
+  commands
+}
+
+test "a binding isn't reported until it loses all of its inputs" {
+  var base = Mode<Text, Text>("base"), top = Mode<Text, Text>("top")
+  base.bind_steps([Chord.open(["punch"])], "jab")
+  top.bind([["punch"]], "parry")
+  expect lines_of([base, top]).is_empty()
+  expect fired_at_once([base, top], [["punch"], ["down", "punch"]]) == ["parry", "jab"]
+
+  top.bind_steps([Chord.open([])], "guard")
+  expect fired_at_once([base, top], [["punch"]]) == ["parry"]
+  expect lines_of([base, top]) == ["punch+... (jab, in base) is hidden by ... (guard, in top)"]
+}
+
+test "the report says which steps are open" {
+  found = shadows([mode_of("base", ["a... b"]), mode_of("top", ["... b..."])])
+  expect found[0].hidden.binding.steps.map(step => step.is_open) == [true, false]
+  expect found[0].hidden_by.binding.steps.map(step => step.is_open) == [true, true]
+}
+
+test "three dots as a symbol can't be mistaken for an open step" {
+  var modes = [Mode<Text, Text>("base"), Mode<Text, Text>("top")]
+  for step in [Chord<Text>(["..."]), Chord<Text>.open(["a", "+"]), Chord<Text>(["\u{a0}"])] {
+    modes[0].bind_steps([step], "old")
+    modes[1].bind_steps([step], "new")
+  }
+
+  expect lines_of(modes) == [
+    `"..." (old, in base) is hidden by "..." (new, in top)`,
+    `"+"+a+... (old, in base) is hidden by "+"+a+... (new, in top)`,
+    `"\u{a0}" (old, in base) is hidden by "\u{a0}" (new, in top)`,
+  ]
+
+  var keys = Dispatcher<Text, Text>([], 500ms), texts = List<Text>()
+  keys.feed(["\u{a0}"], 0s, (output, edit _) => if output is :unused(chord) {
+    texts.push("{chord}")
+  })
+
+  expect texts == ["\u{a0}"]
 }
