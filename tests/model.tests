@@ -1,23 +1,61 @@
 // Compares the package with a slow model, which is written from the README's rules and calls none
 // of the package's code.
-import chords { Dispatcher, Mode, Output, Timeout, shadows }
+import chords { Chord, Dispatcher, Mode, Output, Timeout, shadows }
 import sim
 
 // A chord is a number whose bits are its symbols, so 0 is the empty chord and 3 has two symbols.
 // A mode is a list of sequences, and a command is its own layer and sequence.
-type Stack = List<List<List<Int>>>
-type Command = (Int, List<Int>)
+type Step = exact(Int) | open(Int)
+type Stack = List<List<List<Step>>>
+type Command = (Int, List<Step>)
 
-// The layer that fired, or none for a chord that was handed back, and the chords that were used.
-type Result = (Int?, List<Int>)
+// What fired, or none for a chord that was handed back, and the chords that were used.
+type Result = (Command?, List<Int>)
 
-fn symbols_of(bits: Int) -> List<Int> { [2, 1].filter(bit => (bits & bit) != 0) }
+// No binding lists this symbol.
+const spare = 8
+
+fn symbols_of(bits: Int) -> List<Int> { [2, spare, 1, 4].filter(bit => (bits & bit) != 0) }
+
+fn Step.takes(self, bits: Int) -> Bool {
+  match self {
+    :exact(listed) => bits == listed
+    :open(listed) => (bits & listed) == listed
+  }
+}
+
+fn Step.strictness(self) -> Int {
+  if self is :open(listed) { symbols_of(listed).size } else { 99 }
+}
+
+// The chord that types this step, with the extra symbols if it's open.
+fn Step.typed(self, extra: Int) -> Int {
+  match self {
+    :exact(listed) => listed
+    :open(listed) => listed | extra
+  }
+}
+
+fn Step.for_package(self) -> Chord<Int> {
+  match self {
+    :exact(listed) => Chord(symbols_of(listed))
+    :open(listed) => Chord.open(symbols_of(listed))
+  }
+}
+
+// Whether the steps match the input, or a start of it.
+fn is_match(steps: [Step], input: [Int]) -> Bool {
+  steps.size <= input.size and every at, step in steps { step.takes(input[at]) }
+}
 
 fn modes_of(stack: Stack) -> List<Mode<Int, Command>> {
   var modes = List<Mode<Int, Command>>()
   for layer, sequences in stack {
     var mode = Mode<Int, Command>("mode {layer}")
-    for sequence in sequences { mode.bind(sequence.map(symbols_of), (layer, sequence)) }
+    for sequence in sequences {
+      mode.bind_steps(sequence.map(step => step.for_package()), (layer, sequence))
+    }
+
     modes.push(mode)
   }
 
@@ -26,25 +64,40 @@ fn modes_of(stack: Stack) -> List<Mode<Int, Command>> {
 
 fn result_of(output: Output<Int, Command>) -> Result {
   match output {
-    :fired((layer, sequence), consumed) => {
-      expect consumed.map(chord => chord.symbols.sum()) == sequence
-      (layer, sequence)
+    :fired(command, consumed) => {
+      chords = consumed.map(chord => chord.symbols.sum())
+      expect chords.size == command.1.size and is_match(command.1, chords)
+      expect not consumed.any(chord => chord.is_open)
+      (command, chords)
     }
     :unused(chord) => (none, [chord.symbols.sum()])
   }
 }
 
-// The bindings that no higher mode binds the start of.
-fn visible(stack: Stack) -> List<Command> {
-  var found = List<Command>()
+// The winner among the bindings that `is_candidate` picks: the highest, then the longest, then the
+// stricter step by step, and then the first.
+fn winner(stack: Stack, is_candidate: fn([Step]) -> Bool) -> Command? {
+  var ranked = List<(Int, Int, List<Int>, Int)>()
   for layer, sequences in stack {
-    above = stack[layer + 1..].flatten()
-    for sequence in sequences {
-      if not above.any(other => sequence.starts_with(other)) { found.push((layer, sequence)) }
+    for index, steps in sequences {
+      if is_candidate(steps) {
+        ranked.push((layer, steps.size, steps.map(step => step.strictness()), -index))
+      }
     }
   }
 
-  found
+  (layer, _, _, order) = try ranked.max()
+  (layer, stack[layer][-order])
+}
+
+// Whether typing the rest of some longer binding would fire a command that uses more than the
+// input.
+fn could_grow(stack: Stack, input: List<Int>) -> Bool {
+  stack.flatten().any(steps => {
+    if steps.size <= input.size or not is_match(steps[..input.size], input) { return false }
+    whole = input + steps[input.size..].map(step => step.typed(spare))
+    winner(stack, other => is_match(other, whole)) is some((_, fired)) and fired.size > input.size
+  })
 }
 
 // Both sides move on to the next stack after the outputs that `switches` marks, of whatever kind.
@@ -68,13 +121,10 @@ fn Model.stack(self) -> Stack { @plan.stack(@turn) }
 
 fn Model.resolve(edit self, may_wait: Bool) {
   while not @pending.is_empty() {
-    bindings = visible(@stack())
-    could_grow = bindings.any(((_, steps)) => steps != @pending and steps.starts_with(@pending))
-    if may_wait and could_grow { return }
+    if may_wait and could_grow(@stack(), @pending) { return }
 
-    matches = bindings.filter(((_, steps)) => @pending.starts_with(steps))
-    result: Result = match matches.max_by(((_, steps)) => steps.size) {
-      some((layer, steps)) => (layer, steps)
+    result: Result = match winner(@stack(), steps => is_match(steps, @pending)) {
+      some(command) => (command, @pending[..command.1.size])
       none => (none, [@pending[0]])
     }
 
@@ -85,7 +135,7 @@ fn Model.resolve(edit self, may_wait: Bool) {
 }
 
 fn Model.current_timeout(self) -> Duration {
-  is_half_typed = not @stack().flatten().any(steps => @pending.starts_with(steps))
+  is_half_typed = not @stack().flatten().any(steps => is_match(steps, @pending))
   if is_half_typed and @half_typed_timeout is some(second) { second } else { @timeout }
 }
 
@@ -103,16 +153,30 @@ fn Model.feed(edit self, bits: Int, now: Duration) {
 // Few chords, so that bindings often overlap.
 fn random_chord() -> Int { [0, 1, 1, 1, 3, 3, 3, 2][Sim.below(8)] }
 
-// Half of the stacks are low, with short sequences, which overlap the most.
-fn random_stack() -> Stack {
-  (most_modes, most_steps) = sim.one_of([(3, 4), (8, 10)])
-  List.filled_by(Sim.below(most_modes + 1), _ => random_mode(most_steps))
+// At times a chord that's fed has other symbols too.
+fn random_fed_chord() -> Int {
+  if Sim.below(4) == 0 { Sim.below(16) } else { random_chord() }
 }
 
-fn random_mode(most_steps: Int) -> List<List<Int>> {
+fn random_step(open_quarters: Int) -> Step {
+  if Sim.below(4) < open_quarters {
+    :open(Sim.below(8) & Sim.below(8))
+  } else {
+    :exact(random_chord())
+  }
+}
+
+// Half of the stacks are low, with short sequences, which overlap the most. A third are all exact.
+fn random_stack() -> Stack {
+  (most_modes, most_steps) = sim.one_of([(3, 4), (8, 10)])
+  open_quarters = sim.one_of([0, 1, 3])
+  List.filled_by(Sim.below(most_modes + 1), _ => random_mode(most_steps, open_quarters))
+}
+
+fn random_mode(most_steps: Int, open_quarters: Int) -> List<List<Step>> {
   sequences = List.filled_by(
     Sim.below(6),
-    _ => List.filled_by(1 + Sim.below(most_steps), _ => random_chord()),
+    _ => List.filled_by(1 + Sim.below(most_steps), _ => random_step(open_quarters)),
   )
   Set.of(sequences).keys()
 }
@@ -128,9 +192,9 @@ fn random_plan() -> Plan {
 // Usually one chord. Chance would seldom leave many pending, so at times it's most of a binding.
 fn random_input(stack: Stack) -> List<Int> {
   sequences = stack.flatten()
-  if sequences.is_empty() or Sim.below(4) > 0 { return [random_chord()] }
+  if sequences.is_empty() or Sim.below(4) > 0 { return [random_fed_chord()] }
   sequence = sim.one_of(sequences)
-  sequence[..sequence.size - Sim.below(2)]
+  sequence[..sequence.size - Sim.below(2)].map(step => step.typed(random_fed_chord()))
 }
 
 type Recorder { plan: Plan, turn: Int = 0, results: List<Result> = [] }
@@ -207,10 +271,9 @@ test "the report agrees with what happens when each binding is typed" (_seed: In
   var expected = List<(Command, Command)>()
   for layer, sequences in stack {
     for sequence in sequences {
-      (some(fired_layer), fired) = results_of(modes, sequence)[0] else panic("nothing fired")
-      if (fired_layer, fired) != (layer, sequence) {
-        expected.push(((layer, sequence), (fired_layer, fired)))
-      }
+      input = sequence.map(step => step.typed(spare))
+      fired = results_of(modes, input)[0].0 else panic("nothing fired")
+      if fired != (layer, sequence) { expected.push(((layer, sequence), fired)) }
     }
   }
 
@@ -219,6 +282,29 @@ test "the report agrees with what happens when each binding is typed" (_seed: In
     == expected
 
   // No other input makes a hidden binding fire either.
-  fired = results_of(modes, List.filled_by(200, _ => random_chord()))
-  for ((layer, sequence), _) in expected { expect not fired.has((layer, sequence)) }
+  fired = results_of(modes, List.filled_by(200, _ => random_fed_chord()))
+  for (hidden, _) in expected { expect not fired.any(result => result.0 == hidden) }
+}
+
+// Whether `steps` matches every input that `others` matches, or a start of each.
+fn covers(steps: [Step], others: [Step]) -> Bool {
+  steps.size <= others.size and every at, step in steps {
+    every bits in 0..16 { step.takes(bits) or not others[at].takes(bits) }
+  }
+}
+
+test "the report names the bindings that a single higher one covers" (_seed: Int) {
+  stack = random_stack()
+  var expected = List<(Command, Command)>()
+  for layer, sequences in stack {
+    for sequence in sequences {
+      if winner(stack, steps => covers(steps, sequence)) is some(blamed) and blamed.0 > layer {
+        expected.push(((layer, sequence), blamed))
+      }
+    }
+  }
+
+  report = shadows(modes_of(stack))
+  expect report.map(shadow => (shadow.hidden.binding.command, shadow.hidden_by.binding.command))
+    == expected
 }
