@@ -1,5 +1,5 @@
 // Runs the package at sizes far beyond a real keymap's, checks the totals and prints the times.
-import chords { Dispatcher, Mode, Output, Timeout, shadows }
+import chords { Chord, Dispatcher, Mode, Output, Symbol, Timeout, shadows }
 import random
 
 type Totals { commands: Int = 0, consumed: Int = 0, unused: Int = 0 }
@@ -61,6 +61,35 @@ fn long_binding(half_typed_timeout: Timeout?) {
   Console.print("10,000 chords against a binding of 1,000 steps in {Clock.monotonic() - start}")
 }
 
+// 1,000 bindings of five open steps, against chords of 30 symbols. It's a hard case, since each
+// binding matches until its last step, and each step lists symbols from all through the chord.
+fn open_bindings<S: Symbol>(kind: Str, symbol: fn(Int) -> S) {
+  held = List.filled_by(29, n => symbol(n))
+  var rng = random.new(1), mode = Mode<S, Int>("open")
+  for n in 0..1000 {
+    start = List.filled_by(4, _ => Chord.open(held.filter(_ => rng.below(4) == 0)))
+    mode.bind_steps(start + [Chord.open([symbol(100 + n)])], n)
+  }
+
+  var keys = Dispatcher([mode], timeout: 1s, half_typed_timeout: 5s), commands = 0
+  var start = Clock.monotonic()
+  for n in 0..2000 {
+    // Only every tenth chord ends a binding, so the sequence keeps failing and starting again.
+    last = symbol(if n % 10 == 9 { 100 + n / 10 } else { 99 })
+    keys.feed(copy held + [last], 0s, (output, edit _) => if output is :fired(command, _) {
+      if command != commands { panic("the wrong open binding fired") }
+      commands += 1
+    })
+  }
+
+  if commands != 200 { panic("an open binding didn't fire") }
+  Console.print("a chord of 30 {kind} took {(Clock.monotonic() - start) / 2000}")
+
+  start = Clock.monotonic()
+  if shadows([mode, mode]).size != 1000 { panic("the report has the wrong size") }
+  Console.print("1,000 shadows reported in {Clock.monotonic() - start}")
+}
+
 fn main() {
   Console.print("With one timeout:")
   many_bindings(half_typed_timeout: none)
@@ -69,4 +98,8 @@ fn main() {
   Console.print("With a second timeout:")
   many_bindings(half_typed_timeout: 5s)
   long_binding(half_typed_timeout: 5s)
+
+  Console.print("With 1,000 open bindings:")
+  open_bindings("numbers", n => n)
+  open_bindings("texts", n => "key {n.zero_pad(4)}")
 }
