@@ -1,7 +1,7 @@
 // Laws about several calls. This file is only here for its proofs, and users can't import it.
 import ./chords {
-  Chord, Dispatcher, Mode, Output, Shadow, can_continue, is_best_match, is_hidden, is_next_output,
-  is_reported, shadows,
+  Binding, Chord, Dispatcher, Mode, Output, Shadow, can_continue, is_best_match, is_hidden,
+  is_next_output, is_reported, is_stricter, shadows,
 }
 
 pub type Modes = List<Mode<Int, Int>>
@@ -41,8 +41,7 @@ pub fn no_input_is_lost(edit keys: Dispatcher<Int, Int>, call: Call, edit record
   claim terminates
 
   match call {
-    :feed(symbols, now) =>
-      keys.feed(symbols, now, (output, edit modes) => recorder.handle(output, edit modes))
+    :feed(symbols, now) => fed_without_loss(edit keys, symbols, now, edit recorder)
     :tick(now) => keys.tick(now, (output, edit modes) => recorder.handle(output, edit modes))
     :flush => keys.flush((output, edit modes) => recorder.handle(output, edit modes))
     :change_modes(change) => keys.change_modes(
@@ -50,6 +49,23 @@ pub fn no_input_is_lost(edit keys: Dispatcher<Int, Int>, call: Call, edit record
       (output, edit modes) => recorder.handle(output, edit modes),
     )
   }
+}
+
+// The rule is in three parts here, since the prover takes the invariants of `resolve`'s loop from
+// them. That loop may run both before and after the chord is added.
+fn fed_without_loss(
+  edit keys: Dispatcher<Int, Int>,
+  symbols: [Int],
+  now: Duration,
+  edit recorder: Recorder,
+) {
+  spec before = old recorder.chords + old keys.pending
+
+  claim recorder.chords.size + keys.pending.size == before.size + 1
+  claim before.is_prefix_of(recorder.chords + keys.pending)
+  claim (recorder.chords + keys.pending).last() == Chord(symbols)
+
+  keys.feed(symbols, now, (output, edit modes) => recorder.handle(output, edit modes))
 }
 
 // A handler that judges each output by the README's rules. It has its own copy of the modes, which
@@ -291,12 +307,26 @@ proof fn later_input_is_irrelevant(
 
   prove every layer, mode in modes {
     every binding in mode.bindings {
-      if binding.steps.is_prefix_of(input) {
-        binding.steps.is_prefix_of(start) or is_hidden(modes, layer, start)
-      }
+      if binding.extends(start) { is_hidden(modes, layer, start) }
     }
   } by {
-    longer_match_is_hidden(modes, start, input, layer, binding.steps)
+    longer_match_is_hidden(modes, start, layer, binding)
+  }
+
+  prove every mode in modes {
+    every binding in mode.bindings {
+      if binding.matches(start) {
+        binding.matches(input)
+      } else {
+        binding.extends(start) or not binding.matches(input)
+      }
+    }
+  }
+
+  prove every layer, mode in modes {
+    every index, _ in mode.bindings {
+      if is_best_match(modes, layer, index, start) { is_best_match(modes, layer, index, input) }
+    }
   }
 }
 
@@ -304,51 +334,173 @@ proof fn later_input_is_irrelevant(
 proof fn longer_match_is_hidden(
   modes: Modes,
   start: [Chord<Int>],
-  input: [Chord<Int>],
   layer: Int,
-  steps: [Chord<Int>],
+  longer: Binding<Int, Int>,
 ) {
-  require start.is_prefix_of(input), not can_continue(modes, start), steps.is_prefix_of(input)
-  require 0 <= layer < modes.size, any binding in modes[layer].bindings { binding.steps == steps }
+  require not can_continue(modes, start), longer.extends(start)
+  require 0 <= layer < modes.size, modes[layer].bindings.has(longer)
   decreases modes.size - layer
 
-  claim steps.is_prefix_of(start) or is_hidden(modes, layer, start)
+  claim is_hidden(modes, layer, start)
 
-  if steps.size > start.size {
-    prove every higher, mode in modes {
-      every binding in mode.bindings {
-        if higher > layer and binding.steps.is_prefix_of(steps) { is_hidden(modes, layer, start) }
-      }
-    } by {
-      longer_match_is_hidden(modes, start, input, higher, binding.steps)
+  whole = start + longer.steps[start.size..]
+  prove is_hidden(modes, layer, whole)
+  prove every higher, mode in modes {
+    every binding in mode.bindings {
+      if higher > layer and binding.matches(whole) { is_hidden(modes, layer, start) }
+    }
+  } by {
+    prove binding.matches(start) or binding.extends(start)
+    if binding.extends(start) { longer_match_is_hidden(modes, start, higher, binding) }
+  }
+}
+
+// Whether no binding lists the symbol.
+pub spec fn is_spare(modes: Modes, spare: Int) -> Bool {
+  every mode in modes {
+    every binding in mode.bindings {
+      every step in binding.steps { not step.symbols.has(spare) }
     }
   }
 }
 
-// A binding that the report leaves out fires when it's typed. For one that it names, the binding
-// that it blames fires first.
+// Whether the chord has just the step's symbols, and the spare one too if the step is open.
+pub spec fn types_step(chord: Chord<Int>, step: Chord<Int>, spare: Int) -> Bool {
+  if not step.is_open { return chord == step }
+  not chord.is_open and chord.symbols.has(spare) and every symbol: Int {
+    symbol == spare or chord.symbols.has(symbol) == step.symbols.has(symbol)
+  }
+}
+
+pub spec fn types_steps(input: [Chord<Int>], steps: [Chord<Int>], spare: Int) -> Bool {
+  input.size == steps.size and every at, chord in input { types_step(chord, steps[at], spare) }
+}
+
+// A binding that the report leaves out fires when it's typed, with a spare symbol in each open
+// step. For one that it names, the binding that it blames fires first.
 pub fn report_agrees_with_dispatch(
   modes: Modes,
   layer: Size,
   index: Size,
   input: [List<Int>],
+  spare: Int,
 ) -> ProofOnly<Bool> {
   proved require layer < modes.size and index < modes[layer].bindings.size
-  proved require modes[layer].bindings[index].steps == input.map(symbols => Chord(symbols))
+  proved require modes[layer].bindings[index].is_exact() or is_spare(modes, spare)
+  proved require types_steps(
+    input.map(symbols => Chord(symbols)),
+    modes[layer].bindings[index].steps,
+    spare,
+  )
 
   claim result
 
   typed = modes[layer].bindings[index]
+  chords = input.map(symbols => Chord(symbols))
   report = shadows(modes)
   shadow: read Shadow<Int, Int>? =
     report.first_where(shadow => shadow.hidden.layer == layer and shadow.hidden.binding == typed)
   expected = if shadow is some(found) { found.hidden_by.binding } else { typed }
-  output = first_output(modes, input)
-  proof_only(
-    output is some(:fired(command, consumed))
-      and command == expected.command
-      and consumed == expected.steps
-  )
+  proof wins_its_own_steps(modes[layer], index)
+  prove wins(modes, expected, typed.steps)
+  proof spare_acts_as_open(modes, typed, chords, spare, expected)
+  output = first_output(modes, input) else return proof_only(false)
+  proof only_the_winner_fires(modes, expected, chords, output)
+  proof_only(fires(output, expected, chords))
+}
+
+// Whether the output is the binding's command, with a chord of the input for each of its steps.
+pub spec fn fires(
+  output: Output<Int, Int>,
+  binding: Binding<Int, Int>,
+  input: [Chord<Int>],
+) -> Bool {
+  output is :fired(command, consumed)
+    and command == binding.command
+    and consumed.size == binding.steps.size
+    and consumed.is_prefix_of(input)
+}
+
+spec fn wins(modes: Modes, winner: Binding<Int, Int>, input: [Chord<Int>]) -> Bool {
+  any layer, mode in modes {
+    any index, binding in mode.bindings {
+      binding == winner and is_best_match(modes, layer, index, input)
+    }
+  }
+}
+
+// The rules leave no tie.
+proof fn only_the_winner_fires(
+  modes: Modes,
+  winner: Binding<Int, Int>,
+  input: [Chord<Int>],
+  output: Output<Int, Int>,
+) {
+  require wins(modes, winner, input), is_next_output(modes, input, output)
+
+  claim fires(output, winner, input)
+
+  prove every mode in modes {
+    every a in 0..mode.bindings.size {
+      every b in 0..mode.bindings.size { not (mode.outranks(a, b) and mode.outranks(b, a)) }
+    }
+  }
+}
+
+// The report tries a binding's own steps as input, and no binding can tell those from typed chords.
+proof fn spare_acts_as_open(
+  modes: Modes,
+  typed: Binding<Int, Int>,
+  input: [Chord<Int>],
+  spare: Int,
+  winner: Binding<Int, Int>,
+) {
+  require typed.is_exact() or is_spare(modes, spare)
+  require types_steps(input, typed.steps, spare), wins(modes, winner, typed.steps)
+
+  claim wins(modes, winner, input)
+
+  prove every mode in modes {
+    every binding in mode.bindings { binding.matches(input) == binding.matches(typed.steps) }
+  } by {
+    prove every at in 0..min(binding.steps.size, input.size) {
+      binding.steps[at].matches(input[at]) == binding.steps[at].matches(typed.steps[at])
+    }
+  }
+}
+
+// No binding is hidden by another of its own mode.
+proof fn wins_its_own_steps(mode: Mode<Int, Int>, index: Size) {
+  require index < mode.bindings.size
+
+  claim mode.is_winner(index, mode.bindings[index].steps)
+
+  steps = mode.bindings[index].steps
+  prove every position, other in mode.bindings {
+    if position != index and other.matches(steps) { mode.outranks(index, position) }
+  } by {
+    prove every at, step in other.steps {
+      step == steps[at] or steps[at].is_stricter_than(step)
+    } by {
+      covering_step_is_looser(step, steps[at])
+    }
+
+    prove other.steps != steps
+    prove other.steps.size < steps.size or is_stricter(steps, other.steps)
+  }
+}
+
+proof fn covering_step_is_looser(cover: Chord<Int>, step: Chord<Int>) {
+  require cover.matches(step)
+
+  claim cover == step or step.is_stricter_than(cover)
+
+  if cover.is_open and step.is_open {
+    pigeonhole(cover.symbols, symbol => symbol, step.symbols)
+    if cover.symbols.size == step.symbols.size {
+      same_members_sorted(cover.symbols, step.symbols, (x, y) => x < y)
+    }
+  }
 }
 
 // Whatever the input, the binding that `is_next_output` picks isn't in the report.
@@ -365,4 +517,14 @@ pub proof fn chords_are_sets(a: [Int], b: [Int]) {
   if every symbol: Int { a.has(symbol) == b.has(symbol) } {
     same_members_sorted(Chord(a).symbols, Chord(b).symbols, (x, y) => x < y)
   }
+}
+
+// `bind` is short for `bind_steps` with exact steps. These calls also get a mode's own claims
+// proved for Int. With no caller here they'd be tried for any symbol, whose `rank` might panic.
+pub fn bind_is_exact(steps: [List<Int>], command: Int) {
+  claim steps.is_empty() or fails :already_bound
+
+  var mode = Mode<Int, Int>("mode")
+  mode.bind(steps, command)
+  mode.bind_steps(steps.map(symbols => Chord(symbols)), command)
 }

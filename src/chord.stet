@@ -79,8 +79,15 @@ fn Chord.text_with(self, symbol_text: fn(S) -> Text) -> Text {
 // The order of the symbols doesn't matter, and nor do repeats.
 pub fn Chord.new(symbols: [S]) -> Chord<S> {
   claim every symbol: S { result.symbols.has(symbol) == symbols.has(symbol) }
-  claim result.symbols.strictly_sorted((a, b) => a.rank() < b.rank())
-  claim not result.is_open
+  claim result.symbols == in_rank_order(symbols) and not result.is_open
+
+  Chord { symbols: in_rank_order(symbols), is_open: false }
+}
+
+// `Mode.bind`'s claims call this, since they could only make a Chord by code that never panics.
+fn in_rank_order<S: Symbol>(symbols: [S]) -> List<S> {
+  claim every symbol: S { result.has(symbol) == symbols.has(symbol) }
+  claim result.strictly_sorted((a, b) => a.rank() < b.rank())
 
   var ranked = symbols.sorted_by(symbol => symbol.rank())
   ranked.dedup()
@@ -90,7 +97,7 @@ pub fn Chord.new(symbols: [S]) -> Chord<S> {
     if not ranked[at - 1].rank() < ranked[at].rank() { panic("two symbols have the same rank") }
   }
 
-  Chord { symbols: ranked, is_open: false }
+  ranked
 }
 
 // An open step, for `Mode.bind_steps`. It matches every chord that has all of these symbols,
@@ -113,7 +120,12 @@ fn Chord.has_all_of(self, other: Chord<S>) -> Bool {
   claim result == every symbol in other.symbols { @symbols.has(symbol) }
 
   var found: Size = 0
-  for symbol in @symbols {
+  for at, symbol in @symbols {
+    invariant found <= other.symbols.size
+    invariant every earlier in 0..found { @symbols.has(other.symbols[earlier]) }
+    invariant found == other.symbols.size
+      or every passed in 0..at { @symbols[passed] != other.symbols[found] }
+
     if found == other.symbols.size { break }
     if symbol == other.symbols[found] { found += 1 }
   }

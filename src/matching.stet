@@ -17,6 +17,7 @@ fn Mode.prefers(self, index: Size, other: Size) -> Bool {
   proved require index < @bindings.size and other < @bindings.size
 
   claim result == @outranks(index, other)
+  claim result or index == other or @outranks(other, index)
 
   steps = @bindings[index].steps
   others = @bindings[other].steps
@@ -53,6 +54,12 @@ pub spec fn Binding.is_exact(self) -> Bool {
   every step in @steps { not step.is_open }
 }
 
+// Whether its steps are all exact, and have just these symbols.
+pub spec fn Binding.is_exactly(self, sequence: [List<S>]) -> Bool {
+  @steps.size == sequence.size
+    and every at, step in @steps { not step.is_open and step.symbols == sequence[at] }
+}
+
 // An exact step is stricter than any open one, and an open one than one that lists fewer symbols.
 pub spec fn Chord.is_stricter_than(self, other: Chord<S>) -> Bool {
   other.is_open and (not @is_open or @symbols.size > other.symbols.size)
@@ -68,9 +75,75 @@ pub spec fn is_stricter<S: Symbol>(steps: [Chord<S>], others: [Chord<S>]) -> Boo
 
 // Whether one of a mode's bindings wins over another, where both match.
 pub spec fn Mode.outranks(self, index: Int, other: Int) -> Bool {
+  opaque
+
   if not (0 <= index < @bindings.size and 0 <= other < @bindings.size) { return false }
   steps = @bindings[index].steps
   others = @bindings[other].steps
   if steps.size != others.size { return steps.size > others.size }
   is_stricter(steps, others) or (not is_stricter(others, steps) and index < other)
+}
+
+// The bindings are in one order, so the best so far need only be compared with the next.
+proof fn outranks_is_transitive<S: Symbol, C: Copy + Owned>(
+  mode: Mode<S, C>,
+  a: Int,
+  b: Int,
+  c: Int,
+) {
+  about mode.outranks(a, b), mode.outranks(b, c)
+
+  claim if mode.outranks(a, b) and mode.outranks(b, c) { mode.outranks(a, c) }
+
+  if mode.outranks(a, b) and mode.outranks(b, c) {
+    first = mode.bindings[a].steps
+    second = mode.bindings[b].steps
+    third = mode.bindings[c].steps
+    if first.size == second.size and second.size == third.size {
+      stricter_passes_through(first, third, second)
+      stricter_passes_through(second, first, third)
+      stricter_passes_through(third, second, first)
+    }
+  }
+}
+
+proof fn stricter_passes_through<S: Symbol>(
+  strict: [Chord<S>],
+  middle: [Chord<S>],
+  loose: [Chord<S>],
+) {
+  require strict.size == middle.size, middle.size == loose.size
+
+  claim if is_stricter(strict, loose) { not is_stricter(loose, strict) }
+  claim if is_stricter(strict, loose) { is_stricter(strict, middle) or is_stricter(middle, loose) }
+
+  compare_from(strict, middle, loose, 0)
+}
+
+// Goes on to the first step at which the three aren't all as strict as each other.
+proof fn compare_from<S: Symbol>(
+  strict: [Chord<S>],
+  middle: [Chord<S>],
+  loose: [Chord<S>],
+  at: Int,
+) {
+  require strict.size == middle.size, middle.size == loose.size, 0 <= at <= strict.size
+  require every earlier in 0..at {
+    strict[earlier].is_as_strict_as(middle[earlier])
+      and middle[earlier].is_as_strict_as(loose[earlier])
+  }
+
+  decreases strict.size - at
+
+  claim if is_stricter(strict, loose) { is_stricter(strict, middle) or is_stricter(middle, loose) }
+
+  if at < strict.size
+      and strict[at].is_as_strict_as(middle[at])
+      and middle[at].is_as_strict_as(loose[at]) {
+    compare_from(strict, middle, loose, at + 1)
+  }
+}
+
+spec fn Chord.is_as_strict_as(self, other: Chord<S>) -> Bool {
+  not @is_stricter_than(other) and not other.is_stricter_than(self)
 }

@@ -53,17 +53,20 @@ pub fn Mode.new(take name: Text) -> Mode<S, C> {
 // One binding may begin another, but binding the same sequence twice would lose a command, so it
 // fails. To override a binding, put another mode above this one.
 pub fn Mode.bind(edit self, steps: [List<S>], take command: C) fails BindError {
-  spec sequence = steps.map(symbols => Chord(symbols))
+  spec sequence = steps.map(symbols => in_rank_order(symbols))
 
-  claim fails == (steps.is_empty() or any binding in old @bindings { binding.steps == sequence })
+  claim fails == (steps.is_empty() or any binding in old @bindings { binding.is_exactly(sequence) })
   claim (fails :no_steps) == steps.is_empty()
   claim if fails { identical(self, old self) }
   claim if succeeds {
-    identical(@bindings, old @bindings + [Binding { steps: sequence, command: old command }])
+    @bindings.last() is some(added)
+      and added.is_exactly(sequence)
+      and identical(added.command, old command)
+      and identical(@bindings, old @bindings + [added])
   }
 
-  // Chord.new panics if two symbols have the same rank.
-  claim never panics except [Chord.new]
+  // That panics if two symbols have the same rank.
+  claim never panics except [in_rank_order]
   claim terminates
 
   @bind_steps(steps.map(symbols => Chord(symbols)), command)
@@ -97,7 +100,29 @@ fn Mode.look_up(self, input: [Chord<S>]) -> Lookup {
 
   // The trie only finds steps that equal their chords, so each open binding is tried as well.
   var found = @trie.look_up(input)
-  for index in @open_bindings {
+  prove every binding in @bindings {
+    if binding.is_exact() {
+      binding.matches(input) == binding.steps.is_prefix_of(input)
+        and (not binding.extends(input) or input.is_prefix_of(binding.steps))
+    }
+  }
+
+  for tried, index in @open_bindings {
+    invariant if found.can_grow { @extends(input) }
+    invariant found.can_grow or every at, binding in @bindings {
+      if @is_tried(at, tried) { not binding.extends(input) }
+    }
+
+    invariant if found.best is some(best) {
+      best < @bindings.size and @bindings[best].matches(input)
+    }
+
+    invariant every at, binding in @bindings {
+      if @is_tried(at, tried) and binding.matches(input) {
+        found.best is some(best) and (at == best or @outranks(best, at))
+      }
+    }
+
     steps = @bindings[index].steps
     if steps.size > input.size {
       found.can_grow = found.can_grow or steps_accept(steps, input)
@@ -108,6 +133,13 @@ fn Mode.look_up(self, input: [Chord<S>]) -> Lookup {
   }
 
   found
+}
+
+// Whether `look_up` has dealt with a binding, after the trie and this many open bindings.
+spec fn Mode.is_tried(self, index: Int, count: Int) -> Bool {
+  0 <= index < @bindings.size
+    and (@bindings[index].is_exact()
+      or any at, open in @open_bindings { at < count and open == index })
 }
 
 // Whether one of this mode's bindings matches the input, or a start of it.

@@ -44,19 +44,37 @@ pub fn shadows<S: Symbol, C: Copy + Owned>(modes: [Mode<S, C>]) -> List<Shadow<S
 
   var report = List<Shadow<S, C>>()
   for layer, mode in modes {
-    for index, binding in mode.bindings {
+    invariant every shadow in report { is_true_shadow(modes, shadow) }
+    invariant is_in_order(modes, report)
+    invariant every shadow in report { shadow.hidden.place_in(modes).0 < layer }
+
+    for index in 0..mode.bindings.size {
+      invariant every shadow in report { is_true_shadow(modes, shadow) }
+      invariant is_in_order(modes, report)
       invariant every shadow in report { shadow.hidden.place_in(modes) < (layer, index) }
 
-      // The report asks what dispatch would do, so that the two can't drift apart. As input,
-      // an open step acts like a chord of its symbols and a spare one.
-      if decide(modes, binding.steps, may_wait: false) is :fire(winner) and winner.layer != layer {
-        hidden = binding_at(modes, Place { layer, index })
-        report.push(Shadow { hidden, hidden_by: binding_at(modes, winner) })
-      }
+      if shadow_at(modes, Place { layer, index }) is some(shadow) { report.push(shadow) }
     }
   }
 
   report
+}
+
+// The report asks what dispatch would do, so that the two can't drift apart. As input, an open step
+// acts like a chord of its symbols and a spare one.
+fn shadow_at<S: Symbol, C: Copy + Owned>(modes: [Mode<S, C>], place: Place) -> Shadow<S, C>? {
+  proved require place.layer < modes.size and place.index < modes[place.layer].bindings.size
+
+  claim (result is not none)
+    == is_hidden(modes, place.layer, modes[place.layer].bindings[place.index].steps)
+  claim if result is some(shadow) {
+    is_true_shadow(modes, shadow) and shadow.hidden.place_in(modes) == (place.layer, place.index)
+  }
+
+  steps = modes[place.layer].bindings[place.index].steps
+  :fire(winner) = decide(modes, steps, may_wait: false) else return none
+  if winner.layer == place.layer { return none }
+  Shadow { hidden: binding_at(modes, place), hidden_by: binding_at(modes, winner) }
 }
 
 fn binding_at<S: Symbol, C: Copy + Owned>(
@@ -82,6 +100,8 @@ pub spec fn is_true_shadow<S: Symbol, C: Copy + Owned>(
   modes: [Mode<S, C>],
   shadow: Shadow<S, C>,
 ) -> Bool {
+  opaque
+
   steps = shadow.hidden.binding.steps
   winner = shadow.hidden_by
 
