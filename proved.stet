@@ -510,6 +510,44 @@ pub proof fn hidden_never_fires(modes: Modes, layer: Size, index: Size, input: [
   claim not is_reported(shadows(modes), layer, modes[layer].bindings[index])
 }
 
+// Whatever the input, a command gets the chords as they were fed, one for each step of a binding of
+// its own. Each has all that its step lists, and only has more if the step is open.
+pub proof fn fires_on_its_steps(modes: Modes, input: [Chord<Int>], output: Output<Int, Int>) {
+  require is_next_output(modes, input, output)
+
+  claim if output is :fired(command, consumed) {
+    consumed.is_prefix_of(input) and any mode in modes {
+      any binding in mode.bindings {
+        binding.command == command
+          and binding.steps.size == consumed.size
+          and every at, step in binding.steps {
+            has_all(consumed[at], step) and (step.is_open or has_all(step, consumed[at]))
+          }
+      }
+    }
+  }
+}
+
+pub spec fn has_all(chord: Chord<Int>, other: Chord<Int>) -> Bool {
+  every symbol in other.symbols { chord.symbols.has(symbol) }
+}
+
+// If the chords that a binding takes are just the steps of an all-exact binding of its mode, then
+// it's that binding. So one with an open step never takes them, even if it was bound first.
+pub proof fn exact_binding_keeps_its_input(
+  modes: Modes,
+  layer: Size,
+  fired: Size,
+  exact: Size,
+  input: [Chord<Int>],
+) {
+  require is_best_match(modes, layer, fired, input), exact < modes[layer].bindings.size
+  require every step in modes[layer].bindings[exact].steps { not step.is_open }
+  require modes[layer].bindings[exact].steps == input[..modes[layer].bindings[fired].steps.size]
+
+  claim fired == exact
+}
+
 // Neither order nor repeats matter to a chord, and nothing else is ignored.
 pub proof fn chords_are_sets(a: [Int], b: [Int]) {
   claim (Chord(a) == Chord(b)) == every symbol: Int { a.has(symbol) == b.has(symbol) }
