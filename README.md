@@ -42,10 +42,39 @@ fn main() {
 ```
 demo/editor.stet is a modal editor, and demo/fighter.stet is a game loop.
 
+## Open steps
+A step is exact, and matches only its own chord, unless you make it open. An open step matches every
+chord that has all of the symbols that it lists, whatever else it has. One that lists none matches
+any chord, even the empty one. A command comes with the chords as they were fed.
+
+```stet
+import local/chords { Chord, Dispatcher, Mode }
+
+fn main() {
+  var normal = Mode<Text, Text>("normal")
+  normal.bind_steps([Chord<Text>(["f"]), Chord<Text>.open([])], "find")  // f ...
+  normal.bind_steps([Chord<Text>.open(["ctrl"])], "beep")  // ctrl+...
+  normal.bind([["f"], ["esc"]], "cancel")
+
+  var keys = Dispatcher([normal], timeout: 500ms)
+  input: List<List<Text>> = [["f"], ["x"], ["f"], ["esc"], ["q", "ctrl"]]
+  for symbols in input {
+    keys.feed(symbols, 0ms, (output, edit _) => if output is :fired(command, fed) {
+      Console.print("{command}, on {fed[fed.size - 1]}")
+    })
+  }
+  // find, on x
+  // cancel, on esc
+  // beep, on ctrl+q
+}
+```
+Each of a binding's `steps`, in a mode or in the report, has its `symbols` and says if it `is_open`.
+
 ## Calls
 | Call | What it does |
 |-|-|
 | `mode.bind(steps, command)` | Adds a binding. It fails if there are no steps, or the mode already binds them. |
+| `mode.bind_steps(steps, command)` | The same, where each step is a `Chord(symbols)` or a `Chord.open(symbols)`. Steps are only already bound if they're open in the same places. |
 | `Dispatcher(modes, timeout, half_typed_timeout)` | Takes a list of modes, with the top layer last, and two timeouts above zero. Left out, the second equals the first. |
 | `feed(symbols, now, handle)` | Takes one chord. It first resolves any input that has timed out. |
 | `tick(now, handle)` | Flushes if the deadline has come. Call it each frame, or set a timer for `deadline()` after each call. |
@@ -63,31 +92,47 @@ A time is a Duration since any start that you like, such as `Clock.monotonic() -
 before you restart that clock, as for a new round, or pending input will wait for its old deadline.
 
 ## How input is resolved
-- A chord is a set of symbols, and matches only the same set. It may be empty, as for a stick at
-  neutral. Deciding which presses count as together is up to you.
-- **A binding is hidden if a higher mode binds its sequence, or the start of it.** So an upper `g`
-  fires at once, and hides a lower `g g`. Otherwise modes share prefixes: an upper `x a` and a lower
-  `x b` both work, and so do an upper `g g` and a lower `g`.
-- Input waits while it's the start of a longer binding that isn't hidden. The timeout runs from the
-  latest chord, and a chord that comes exactly at the deadline is too late.
+- A chord is a set of symbols. It may be empty, as for a stick at neutral. Deciding which presses
+  count as together is up to you. Each step takes one chord, and a mode binds some input if it has a
+  binding that matches it.
+- **A binding is hidden if a single binding in a higher mode matches every input that it does, or a
+  start of each.** So an upper `g` fires at once, and hides a lower `g g`, and an upper `...` hides
+  everything. Otherwise modes share prefixes: an upper `x a` and a lower `x b` both work, and so do
+  an upper `g g` and a lower `g`. A binding that loses only some of its inputs, as `punch+...` does
+  below `punch`, isn't hidden.
+- **The report assumes that there's always a spare symbol,** which no binding lists, since it can't
+  list your type's symbols. So no number of exact steps covers an open one, and if you bind every
+  chord that your type can make, an open binding that's left with no input isn't reported.
+- Input waits while it matches the start of a longer binding that could still fire on it. The
+  timeout runs from the latest chord, and a chord that comes exactly at the deadline is too late.
 - **Pending input is half typed if no mode binds it or any start of it,** and then waits for
   `half_typed_timeout`. All other pending input waits for `timeout`. So with `Dispatcher(modes,
   timeout: 500ms, half_typed_timeout: 5s)`, Ctrl+X waits 5 s for Ctrl+S, and a `g` that's bound
   waits only 500 ms for `g g`. That goes by what's pending and by the stack as they are now, so it
   may differ after each chord. The second timeout may be the shorter, and a huge one means forever.
   It also holds back plain typing, such as a `j` where only `j k` is bound.
-- When the wait ends, the longest match in the highest mode that has one fires. If nothing matches,
-  the first chord is handed back. Either way, the rest is tried again.
+- When the wait ends, one of the bindings that match the input or a start of it fires. If there are
+  none, the first chord is handed back. Either way, the rest is tried again. These rules pick the
+  binding, and also the one that the report blames if several hide another:
+  1. The highest mode wins, and then the longest binding.
+  2. Then the stricter wins, going by the first step at which either is stricter. An exact step is
+     stricter than any open one, and an open step is stricter than one that lists fewer symbols.
+  3. Then the one that was bound first wins.
 
 Each chord, and each output, costs at most one hash lookup per mode for each pending chord, however
-many bindings there are. With four modes of 50,000 bindings, a million chords took about 0.2 s.
+many all-exact bindings there are. With four modes of 50,000, a million chords took about 0.2 s.
 If the two timeouts differ, each `feed`, `tick` and `deadline()` looks the pending input up once
 more, and those chords took about half as long again.
 Stacking a mode that you also keep copies it, which took 0.2 ms for 1,000 bindings and 10 ms for
 50,000. To switch between large modes, `swap` them instead.
 
+Bindings that have an open step are tried one by one, so their cost grows with their number and with
+the pending input. With 1,000 of five steps, which all match until the last, a chord of 30 numbers
+took 0.4 ms and one of 30 texts took 0.7 ms. The report for two such modes took 0.1 s.
+
 ## How the report prints
-A space separates steps, `+` joins a chord's symbols, and `()` is the empty chord. A symbol goes in
+A space separates steps, `+` joins a chord's symbols, and `()` is the empty chord. An open step ends
+in three dots, as in `down+punch+...`, and is just `...` if it lists nothing. A symbol goes in
 double quotes if its own text is empty, is `()` or `...`, or holds a space (U+0020), `+`, `"`, a
 control character (U+0000 to U+001F, U+007F to U+009F) or one of these blanks: U+00A0, U+1680,
 U+2000 to U+200F, U+2028 to U+202F, U+205F, U+3000 and U+FEFF. **That list is the limit,** so any
@@ -106,6 +151,9 @@ that's printed on its own, which is still the text that was typed.
 - Every output follows the rules above, for the modes as they were last set. So a handler's change
   applies to all of the input behind that output, whether that's a command or a chord handed back.
   No output is a binding that's in the report for those modes.
+- A command fires only on chords that match its steps, and gets them just as they were fed. A
+  binding with an open step never takes input from an all-exact binding of the same mode and length
+  that matches it.
 - Only you change the modes. The stack is just what you gave the new dispatcher, or what a handler
   or `change` last left. `change` is called once, after the flush, and its failure is passed on.
 - The timeouts are the ones that you gave. The deadline is the second timeout after the latest chord
@@ -118,13 +166,15 @@ that's printed on its own, which is still the text that was typed.
   longest binding in the stack. While one could, only the deadline, a flush or `change_modes` ends
   the wait.
 - The report names exactly the hidden bindings, each once, from the bottom mode up and in the order
-  they were bound. Type a binding into a new dispatcher with no pause, and flush: the first output
-  is that binding if the report leaves it out, and otherwise is the one that the report blames.
-- Two chords are equal just when they have the same symbols, and no two symbols of a built-in type
-  have the same rank. A mode keeps its name. `bind` fails only as described, with the matching
-  error, and then changes nothing.
-- Quoting never leaves a symbol's text empty, starting with a space or holding a control character.
-  That the report quotes each of its symbols is only tested.
+  they were bound. Type a binding into a new dispatcher with no pause, with a spare symbol in each
+  open step, and flush: the first output is that binding if the report leaves it out, and otherwise
+  is the one that the report blames.
+- Two exact chords are equal just when they have the same symbols, an open step keeps its symbols as
+  an exact one does, and no two symbols of a built-in type have the same rank. A mode keeps its
+  name. `bind` and `bind_steps` fail only as described, with the matching error, and then change
+  nothing.
+- Quoting never leaves a symbol's text empty, starting with a space, or holding a control character
+  or one of the listed blanks. That the report quotes each of its symbols is only tested.
 - The calls in the table all end, and don't panic, apart from the two checks at run time below.
 
 **Where the proofs stop.** Your types run the same code, but the proofs aren't run again for them.
