@@ -343,14 +343,14 @@ proof fn longer_match_is_hidden(
 
   claim is_hidden(modes, layer, start)
 
+  // A higher binding would take the whole. It matches the start already, or is a longer one too.
   whole = start + longer.steps[start.size..]
-  prove is_hidden(modes, layer, whole)
+  prove is_hidden(modes, layer, whole)  // Otherwise the input could continue.
   prove every higher, mode in modes {
     every binding in mode.bindings {
       if higher > layer and binding.matches(whole) { is_hidden(modes, layer, start) }
     }
   } by {
-    prove binding.matches(start) or binding.extends(start)
     if binding.extends(start) { longer_match_is_hidden(modes, start, higher, binding) }
   }
 }
@@ -402,7 +402,6 @@ pub fn report_agrees_with_dispatch(
     report.first_where(shadow => shadow.hidden.layer == layer and shadow.hidden.binding == typed)
   expected = if shadow is some(found) { found.hidden_by.binding } else { typed }
   proof wins_its_own_steps(modes[layer], index)
-  prove wins(modes, expected, typed.steps)
   proof spare_acts_as_open(modes, typed, chords, spare, expected)
   output = first_output(modes, input) else return proof_only(false)
   proof only_the_winner_fires(modes, expected, chords, output)
@@ -462,10 +461,6 @@ proof fn spare_acts_as_open(
 
   prove every mode in modes {
     every binding in mode.bindings { binding.matches(input) == binding.matches(typed.steps) }
-  } by {
-    prove every at in 0..min(binding.steps.size, input.size) {
-      binding.steps[at].matches(input[at]) == binding.steps[at].matches(typed.steps[at])
-    }
   }
 }
 

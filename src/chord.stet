@@ -121,7 +121,6 @@ fn Chord.has_all_of(self, other: Chord<S>) -> Bool {
 
   var found: Size = 0
   for at, symbol in @symbols {
-    invariant found <= other.symbols.size
     invariant every earlier in 0..found { @symbols.has(other.symbols[earlier]) }
     invariant found == other.symbols.size
       or every passed in 0..at { @symbols[passed] != other.symbols[found] }

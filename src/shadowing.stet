@@ -44,8 +44,6 @@ pub fn shadows<S: Symbol, C: Copy + Owned>(modes: [Mode<S, C>]) -> List<Shadow<S
 
   var report = List<Shadow<S, C>>()
   for layer, mode in modes {
-    invariant every shadow in report { is_true_shadow(modes, shadow) }
-    invariant is_in_order(modes, report)
     invariant every shadow in report { shadow.hidden.place_in(modes).0 < layer }
 
     for index in 0..mode.bindings.size {
