@@ -1,10 +1,10 @@
 # Notes
 
 ## Open questions
-- **Is it all right that the pattern `Chord { symbols }` now needs a `..`?** Old programs are to
-  compile as before, and a binding is to say which of its steps are open. That takes a new field in
-  Chord or in Binding, and Stet refuses a pattern that leaves out a field. It went in Chord, which
-  users can't build field by field, so that a Binding is built, taken apart and printed as before.
+- **Is a second list the right way to report a binding that lists an ignored symbol?** With caps
+  ignored, `caps+a` can never fire, so rule 5 needs the report to name it. But there may be no
+  binding to blame, and changing `Shadow` to allow for that would break today's programs. So
+  `disabled_bindings` names these, and `shadows` still goes by the modes alone.
 
 ## Rules that must always hold
 1. No input is lost, doubled or reordered. Each chord goes to exactly one command, is handed back or
@@ -15,8 +15,9 @@
 3. Input waits only while a longer binding could still fire, and never past its timeout. So pending
    input never outgrows the longest binding.
 4. A flush leaves nothing pending.
-5. The shadowing report tells the truth. A binding that it names never fires. Typed with a spare
-   symbol in each open step, every other binding fires, and a named one fires what it blames.
+5. The report tells the truth. A binding that it names, as hidden or as disabled by an ignored
+   symbol, never fires. Typed with a spare symbol in each open step, every other binding fires, and
+   one that's only hidden fires what it blames. An ignored symbol isn't spare.
 6. Only the caller changes the modes. The stack is just what it was last given or left as, and each
    output goes by that stack, whatever kind of output the change followed.
 7. Each timeout is the one that was given, however short, and a late chord never joins earlier
@@ -30,12 +31,19 @@
 11. A command fires only on chords that match its steps, and gets them just as they were fed.
 12. A binding with an open step never takes input from an all-exact binding of the same mode and
     length that matches it.
+13. A dispatcher matches each chord as if its ignored symbols weren't in it, in all of these rules.
+    So a shortcut does the same thing, at the same time, with the locks on or off. A chord of only
+    ignored symbols still takes a step, as the empty chord does.
+14. Every chord comes out just as it was fed, ignored symbols and all, whether it comes with a
+    command, is handed back or is read as pending.
+15. The ignored symbols are just those that the dispatcher was made with, through every change of
+    modes. Their order and repeats don't matter, and with none, each chord is matched whole.
 
 ## Other rules
 - Input that came after a command that changed the modes gets the new modes. Input that came before
   a change from outside, such as a dialog that opens, gets the old ones.
 - Symbols are ordered by the ranks that their type gives them. Two symbols with one rank panic when
-  they first meet in a chord, and not at the start.
+  they first meet in a chord, even if one is ignored, and not at the start.
 - Times may go backward or be negative, and that doesn't end the wait. The deadline always follows
   the time given with the latest chord, so one stray time does no lasting harm. But if a clock
   restarts with no flush, the next chord can join input from long before.
