@@ -11,6 +11,7 @@ part src/mode
 part src/matching
 part src/trie
 part src/layers
+part src/ignoring
 part src/dispatcher
 part src/shadowing
 part src/quoting

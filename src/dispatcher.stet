@@ -7,7 +7,8 @@ pub type Output<S: Symbol, C: Copy + Owned> = fired(C, List<Chord<S>>) | unused(
 pub type Timeout = Duration where it > 0s
 
 // Resolves input as it arrives. The last of `modes` is the top layer. `pending` is the input that's
-// waiting for more, oldest first.
+// waiting for more, oldest first. Chords are matched as if the `ignored` symbols weren't in them,
+// but keep those symbols in `pending` and in every output.
 //
 // It never reads a clock. Each time that you pass is a Duration since a start of your choice, such
 // as `Clock.monotonic() - start`, an event's timestamp or `frame * 16667us`.
@@ -19,11 +20,12 @@ pub type Dispatcher<S: Symbol, C: Copy + Owned> {
   pub readonly modes: List<Mode<S, C>>,
   pub readonly timeout: Timeout,
   pub readonly half_typed_timeout: Timeout,
+  pub readonly ignored: Set<S>,
   pub readonly pending: List<Chord<S>>,
   last_fed_at: Duration,
 }
   // Input only waits for a binding that could still fire.
-  claim @pending.is_empty() or can_continue(@modes, @pending)
+  claim @pending.is_empty() or can_continue(@modes, stripped(@pending, @ignored))
   // It never outgrows the longest binding.
   claim @pending.is_empty() or any mode in @modes {
     any binding in mode.bindings { @pending.size < binding.steps.size }
@@ -31,16 +33,22 @@ pub type Dispatcher<S: Symbol, C: Copy + Owned> {
   // The timeouts stay the ones that were given.
   claim every method { @timeout == old @timeout }
   claim every method { @half_typed_timeout == old @half_typed_timeout }
+  // So do the ignored symbols.
+  claim every method { identical(@ignored, old @ignored) }
 
 // Pending input is half typed when no mode binds it or any start of it. It then waits for
 // `half_typed_timeout`, if that's given. All other pending input waits for `timeout`.
+//
+// `ignored` lists symbols that make no difference to matching, such as Num Lock and Caps Lock.
 pub fn Dispatcher.new(
   take modes: List<Mode<S, C>>,
   timeout: Timeout,
   half_typed_timeout: Timeout? = none,
+  ignored: [S] = [],
 ) -> Dispatcher<S, C> {
   claim identical(result.modes, old modes) and result.timeout == timeout
   claim result.half_typed_timeout == (half_typed_timeout else timeout)
+  claim every symbol: S { result.ignored.has(symbol) == ignored.has(symbol) }
   claim result.pending.is_empty()
   claim never panics
 
@@ -48,6 +56,7 @@ pub fn Dispatcher.new(
     modes,
     timeout,
     half_typed_timeout: half_typed_timeout else timeout,
+    ignored: Set.of(ignored),
     pending: [],
     last_fed_at: 0s,
   }
@@ -71,7 +80,7 @@ pub fn Dispatcher.feed(
   @tick(now, handle)
   @last_fed_at = now
   @pending.push(Chord(symbols))
-  resolve(edit @modes, edit @pending, may_wait: true, handle)
+  resolve(edit @modes, edit @pending, @ignored, may_wait: true, handle)
 }
 
 // When the pending input times out, or none if there isn't any. Call `tick` then. Any chord may
@@ -87,7 +96,7 @@ fn Dispatcher.current_timeout(self) -> Timeout {
 
   // Every feed and tick comes here, so skip the lookup where it would make no difference.
   if @half_typed_timeout == @timeout { return @timeout }
-  if decide(@modes, @pending, may_wait: false) is :hand_back {
+  if decide_ignoring(@modes, @pending, @ignored, may_wait: false) is :hand_back {
     @half_typed_timeout
   } else {
     @timeout
@@ -109,7 +118,7 @@ pub fn Dispatcher.tick(edit self, now: Duration, handle: fn(Output<S, C>, edit L
 pub fn Dispatcher.flush(edit self, handle: fn(Output<S, C>, edit List<Mode<S, C>>)) {
   claim @pending.is_empty()
 
-  resolve(edit @modes, edit @pending, may_wait: false, handle)
+  resolve(edit @modes, edit @pending, @ignored, may_wait: false, handle)
 }
 
 // Changes the modes from outside a handler, as when a dialog opens. It flushes first, since what's
@@ -129,12 +138,13 @@ pub fn Dispatcher.change_modes<S: Symbol, C: Copy + Owned, E>(
 fn resolve<S: Symbol, C: Copy + Owned>(
   edit modes: List<Mode<S, C>>,
   edit pending: List<Chord<S>>,
+  ignored: Set<S>,
   may_wait: Bool,
   handle: fn(Output<S, C>, edit List<Mode<S, C>>),
 ) {
-  claim pending.is_empty() or (may_wait and can_continue(modes, pending))
+  claim pending.is_empty() or (may_wait and can_continue(modes, stripped(pending, ignored)))
 
-  while next_output(modes, edit pending, may_wait) is some(output) {
+  while next_output(modes, edit pending, ignored, may_wait) is some(output) {
     decreases pending.size
 
     handle(output, edit modes)
@@ -145,21 +155,23 @@ fn resolve<S: Symbol, C: Copy + Owned>(
 fn next_output<S: Symbol, C: Copy + Owned>(
   modes: [Mode<S, C>],
   edit pending: List<Chord<S>>,
+  ignored: Set<S>,
   may_wait: Bool,
 ) -> Output<S, C>? {
-  claim (result is none)
-    == ((old pending).is_empty() or (may_wait and can_continue(modes, old pending)))
+  spec input = stripped(old pending, ignored)
+
+  claim (result is none) == (input.is_empty() or (may_wait and can_continue(modes, input)))
   claim if result is some(output) {
     output.chords() + pending == old pending
       and pending.size < old pending.size
-      and is_next_output(modes, old pending, output)
+      and is_next_output(modes, input, output.without(ignored))
   } else {
     pending == old pending
   }
 
   if pending.is_empty() { return none }
 
-  match decide(modes, pending, may_wait) {
+  match decide_ignoring(modes, pending, ignored, may_wait) {
     :wait => none
     :fire(place) => {
       binding = modes[place.layer].bindings[place.index]
@@ -173,7 +185,8 @@ fn next_output<S: Symbol, C: Copy + Owned>(
 
 // How long after the latest chord the pending input times out.
 pub spec fn Dispatcher.timeout_for_pending(self) -> Duration {
-  if any mode in @modes { mode.matches(@pending) } { @timeout } else { @half_typed_timeout }
+  input = stripped(@pending, @ignored)
+  if any mode in @modes { mode.matches(input) } { @timeout } else { @half_typed_timeout }
 }
 
 pub spec fn Output.chords(self) -> [Chord<S>] {

@@ -1,0 +1,125 @@
+// Symbols here are words, and chords are written as they print, as in "ctrl+x () f+...".
+import chords { Chord, Dispatcher, Mode, Output }
+
+type Keys = Dispatcher<Text, Text>
+
+fn chord_of(word: Str) -> Chord<Text> {
+  if word == "()" { return Chord([]) }
+  symbols: List<Text> = word.split('+').filter(part => part != "...").map(part => "{part}")
+  if word.ends_with("...") { Chord.open(symbols) } else { Chord(symbols) }
+}
+
+fn mode_of(bindings: [(Str, Str)]) -> Mode<Text, Text> {
+  var mode = Mode<Text, Text>("m")
+  for (steps, command) in bindings { mode.bind_steps(steps.words().map(chord_of), command) }
+  mode
+}
+
+const locks: List<Text> = ["caps", "num"]
+
+fn keys_with(bindings: [(Str, Str)], ignored: [Text] = locks) -> Keys {
+  Dispatcher([mode_of(bindings)], 500ms, 5s, ignored)
+}
+
+fn shown(output: Output<Text, Text>) -> Text {
+  match output {
+    :fired(command, consumed) => "{command}{consumed}"
+    :unused(chord) => "{chord}"
+  }
+}
+
+fn fed(edit keys: Keys, chord: Str, now: Duration) -> Text {
+  var outputs = List<Text>()
+  keys.feed(chord_of(chord).symbols, now, (output, edit _) => outputs.push(shown(output)))
+  outputs.join(" ")
+}
+
+fn ticked(edit keys: Keys, now: Duration) -> Text {
+  var outputs = List<Text>()
+  keys.tick(now, (output, edit _) => outputs.push(shown(output)))
+  outputs.join(" ")
+}
+
+test "a shortcut fires with the locks on or off, however they're listed" {
+  ignored = each(locks, ["num", "caps", "num"])
+  var keys = keys_with([("ctrl+s", "save")], ignored)
+  expect fed(edit keys, "ctrl+s", 0ms) == "save[ctrl+s]"
+  expect fed(edit keys, "ctrl+num+s", 10ms) == "save[ctrl+num+s]"
+  expect fed(edit keys, "caps+ctrl+num+s", 20ms) == "save[caps+ctrl+num+s]"
+  expect fed(edit keys, "ctrl+num+s+shift", 30ms) == "ctrl+num+s+shift"
+  expect fed(edit keys, "a+caps", 40ms) == "a+caps"
+}
+
+test "with an empty list, or none, nothing is ignored" {
+  modes = [mode_of([("ctrl+s", "save")])]
+  var keys = each(Dispatcher(modes, 500ms, 5s, ignored: []), Dispatcher(modes, 500ms, 5s))
+  expect fed(edit keys, "ctrl+s", 0ms) == "save[ctrl+s]"
+  expect fed(edit keys, "ctrl+num+s", 10ms) == "ctrl+num+s"
+}
+
+test "a sequence's chords stay whole when they're pending, fired or handed back" {
+  var keys = keys_with([("ctrl+x ctrl+s", "save")])
+  expect fed(edit keys, "ctrl+num+x", 0s) == ""
+  expect "{keys.pending}" == "[ctrl+num+x]"
+  expect keys.deadline() == 5s
+  expect fed(edit keys, "caps+ctrl+s", 3s) == "save[ctrl+num+x, caps+ctrl+s]"
+  expect fed(edit keys, "ctrl+num+x", 4s) == ""
+  expect fed(edit keys, "num+q", 4.1s) == "ctrl+num+x num+q"
+}
+
+test "a binding that's typed with a lock on has the ordinary timeout" {
+  var keys = keys_with([("g", "go"), ("g g", "top")])
+  expect fed(edit keys, "g+num", 0s) == ""
+  expect keys.deadline() == 500ms
+  expect ticked(edit keys, 500ms) == "go[g+num]"
+  expect fed(edit keys, "g+num", 1s) == ""
+  expect fed(edit keys, "g", 1.1s) == "top[g+num, g]"
+}
+
+test "an exact step still wins over an open one with a lock on" {
+  var keys = keys_with([("f ...", "find"), ("f esc", "cancel")])
+  expect fed(edit keys, "f+num", 0ms) == ""
+  expect fed(edit keys, "esc+num", 10ms) == "cancel[f+num, esc+num]"
+  expect fed(edit keys, "f+num", 20ms) == ""
+  expect fed(edit keys, "caps+x", 30ms) == "find[f+num, caps+x]"
+}
+
+test "a chord of only ignored symbols matches as the empty chord" {
+  var keys = keys_with([("forward () forward", "dash")], ignored: ["block"])
+  expect fed(edit keys, "block+forward", 0ms) == ""
+  expect fed(edit keys, "block", 10ms) == ""
+  expect fed(edit keys, "block+forward", 20ms) == "dash[block+forward, block, block+forward]"
+  expect fed(edit keys, "block", 30ms) == "block"
+}
+
+test "a chord of only ignored symbols still takes a step, and so breaks a sequence" {
+  var keys = keys_with([("g g", "top")])
+  expect fed(edit keys, "g", 0ms) == ""
+  expect fed(edit keys, "caps", 10ms) == "g caps"
+  expect fed(edit keys, "g", 20ms) == ""
+  expect "{keys.pending}" == "[g]"
+  expect keys.deadline() == 5.02s
+}
+
+test "the list lasts through a handler's change of modes, and one from outside" {
+  var keys = keys_with([("i", "insert"), ("i i", "other")]), log = List<Text>()
+  inserting = mode_of([("esc", "leave")])
+  expect fed(edit keys, "i+num", 0ms) == ""
+  keys.feed(["esc", "num"], 10ms, (output, edit modes) => {
+    log.push(shown(output))
+    if output is :fired("insert", _) { modes.push(inserting) }
+  })
+
+  expect log == ["insert[i+num]", "leave[esc+num]"]
+
+  quitting = mode_of([("q", "quit")])
+  keys.change_modes((edit modes) => { modes = [quitting] }, (_, edit _) => {})
+  expect fed(edit keys, "caps+q", 20ms) == "quit[caps+q]"
+}
+
+test "a binding that lists a lock doesn't take a shortcut away" {
+  lower = mode_of([("ctrl+s", "save")])
+  upper = mode_of([("ctrl+num+s", "exact"), ("num+...", "open"), ("ctrl+num+s x", "longer")])
+  var keys = Dispatcher([lower, upper], 500ms, 5s, locks)
+  expect fed(edit keys, "ctrl+num+s", 0s) == "save[ctrl+num+s]"
+}
