@@ -62,11 +62,12 @@ fn modes_of(stack: Stack) -> List<Mode<Int, Command>> {
   modes
 }
 
-fn result_of(output: Output<Int, Command>) -> Result {
+fn result_of(output: Output<Int, Command>, ignored: Int) -> Result {
   match output {
     :fired(command, consumed) => {
       chords = consumed.map(chord => chord.symbols.sum())
-      expect chords.size == command.1.size and is_match(command.1, chords)
+      expect chords.size == command.1.size
+      expect is_match(command.1, chords.map(bits => bits & ~ignored))
       expect not consumed.any(chord => chord.is_open)
       (command, chords)
     }
@@ -111,6 +112,7 @@ type Model {
   plan: Plan,
   timeout: Duration,
   half_typed_timeout: Duration?,
+  ignored: Int,
   turn: Int = 0,
   pending: List<Int> = [],
   fed_at: Duration = 0s,
@@ -119,11 +121,14 @@ type Model {
 
 fn Model.stack(self) -> Stack { @plan.stack(@turn) }
 
+// The pending input as it's matched.
+fn Model.input(self) -> List<Int> { @pending.map(bits => bits & ~@ignored) }
+
 fn Model.resolve(edit self, may_wait: Bool) {
   while not @pending.is_empty() {
-    if may_wait and could_grow(@stack(), @pending) { return }
+    if may_wait and could_grow(@stack(), @input()) { return }
 
-    result: Result = match winner(@stack(), steps => is_match(steps, @pending)) {
+    result: Result = match winner(@stack(), steps => is_match(steps, @input())) {
       some(command) => (command, @pending[..command.1.size])
       none => (none, [@pending[0]])
     }
@@ -135,7 +140,7 @@ fn Model.resolve(edit self, may_wait: Bool) {
 }
 
 fn Model.current_timeout(self) -> Duration {
-  is_half_typed = not @stack().flatten().any(steps => is_match(steps, @pending))
+  is_half_typed = not @stack().flatten().any(steps => is_match(steps, @input()))
   if is_half_typed and @half_typed_timeout is some(second) { second } else { @timeout }
 }
 
@@ -197,10 +202,10 @@ fn random_input(stack: Stack) -> List<Int> {
   sequence[..sequence.size - Sim.below(2)].map(step => step.typed(random_fed_chord()))
 }
 
-type Recorder { plan: Plan, turn: Int = 0, results: List<Result> = [] }
+type Recorder { plan: Plan, ignored: Int = 0, turn: Int = 0, results: List<Result> = [] }
 
 fn Recorder.handle(edit self, output: Output<Int, Command>, edit modes: List<Mode<Int, Command>>) {
-  @results.push(result_of(output))
+  @results.push(result_of(output, @ignored))
   if @plan.switches_after(@results.size) {
     @turn += 1
     modes = modes_of(@plan.stack(@turn))
@@ -208,12 +213,22 @@ fn Recorder.handle(edit self, output: Output<Int, Command>, edit modes: List<Mod
 }
 
 test "dispatch agrees with the model, through timeouts and mode changes" (_seed: Int) {
+  compare_session(ignored: 0)
+}
+
+// Half of the time, no exact step lists them, so that long sequences still get finished.
+test "dispatch agrees with the model when symbols are ignored" (_seed: Int) {
+  compare_session(ignored: sim.one_of([4 | spare, 1 + Sim.below(15)]))
+}
+
+fn compare_session(ignored: Int) {
   plan = random_plan()
   unit = sim.one_of([1us, 5ms, 1s, 10h])
   timeout = unit * 3
   half_typed_timeout = sim.one_of<Timeout?>([none, unit, unit * 5, unit * Int.max_value()])
-  var keys = Dispatcher(modes_of(plan.stack(0)), timeout, half_typed_timeout)
-  var real = Recorder { plan }, model = Model { plan, timeout, half_typed_timeout }
+  var keys = Dispatcher(modes_of(plan.stack(0)), timeout, half_typed_timeout, symbols_of(ignored))
+  var real = Recorder { plan, ignored }
+  var model = Model { plan, timeout, half_typed_timeout, ignored }
   var fed = List<Int>(), now = 0s
   for _ in 0..100 {
     now += unit * [0, 0, 0, 1, 1, 2, 3, -1][Sim.below(8)]
@@ -236,7 +251,8 @@ test "dispatch agrees with the model, through timeouts and mode changes" (_seed:
         keys.tick(now, (output, edit modes) => real.handle(output, edit modes))
         model.tick(now)
       }
-      else => for bits in random_input(model.stack()) {
+      else => for typed in random_input(model.stack()) {
+        bits = typed | (Sim.below(16) & ignored)
         fed.push(bits)
         keys.feed(symbols_of(bits), now, (output, edit modes) => real.handle(output, edit modes))
         model.feed(bits, now)
@@ -255,13 +271,34 @@ test "dispatch agrees with the model, through timeouts and mode changes" (_seed:
   }
 }
 
+test "the same commands fire at the same times with the locks on or off" (_seed: Int) {
+  plan = random_plan()
+  locks = 4 | spare
+  var on = Dispatcher(modes_of(plan.stack(0)), 3s, 5s, ignored: symbols_of(locks))
+  var off = Dispatcher(modes_of(plan.stack(0)), 3s, 5s)
+  var with_locks = Recorder { plan, ignored: locks }, plain = Recorder { plan }, now = 0s
+  for _ in 0..50 {
+    for typed in random_input(plan.stack(plain.turn)) {
+      now += sim.one_of([0s, 0s, 0s, 1s, 3s, 5s])
+      bits = typed & ~locks
+      held = bits | (Sim.below(16) & locks)
+      on.feed(symbols_of(held), now, (output, edit modes) => with_locks.handle(output, edit modes))
+      off.feed(symbols_of(bits), now, (output, edit modes) => plain.handle(output, edit modes))
+      expect on.deadline() == off.deadline()
+      expect with_locks.results.size == plain.results.size
+    }
+  }
+
+  expect with_locks.results.map(result => result.0) == plain.results.map(result => result.0)
+}
+
 fn results_of(modes: List<Mode<Int, Command>>, input: [Int]) -> List<Result> {
   var keys = Dispatcher(modes, 1s), results = List<Result>()
   for bits in input {
-    keys.feed(symbols_of(bits), 0s, (output, edit _) => results.push(result_of(output)))
+    keys.feed(symbols_of(bits), 0s, (output, edit _) => results.push(result_of(output, ignored: 0)))
   }
 
-  keys.flush((output, edit _) => results.push(result_of(output)))
+  keys.flush((output, edit _) => results.push(result_of(output, ignored: 0)))
   results
 }
 
