@@ -28,6 +28,7 @@ Shadow<S: Symbol + Shown, C: Copy + Owned + Shown> is Shown {
 // Lists the bindings that can never fire in this stack, from the bottom mode up. A binding is
 // hidden when one binding of a higher mode matches every input that it does, or a start of each.
 // It's assumed that there's always a spare symbol, so no number of exact steps covers an open one.
+// It goes by the modes alone, so if a dispatcher ignores symbols, see `disabled_bindings` too.
 pub fn shadows<S: Symbol, C: Copy + Owned>(modes: [Mode<S, C>]) -> List<Shadow<S, C>> {
   claim every shadow in result { is_true_shadow(modes, shadow) }
   claim every layer, mode in modes {
@@ -73,6 +74,21 @@ fn shadow_at<S: Symbol, C: Copy + Owned>(modes: [Mode<S, C>], place: Place) -> S
   :fire(winner) = decide(modes, steps, may_wait: false) else return none
   if winner.layer == place.layer { return none }
   Shadow { hidden: binding_at(modes, place), hidden_by: binding_at(modes, winner) }
+}
+
+// The rest of the report, for a dispatcher that ignores symbols. A binding that lists one of them
+// can never fire, even with nothing above it. They're in the same order as for `shadows`.
+pub fn Dispatcher.disabled_bindings(self) -> List<LayeredBinding<S, C>> {
+  var report = List<LayeredBinding<S, C>>()
+  for layer, mode in @modes {
+    for index, binding in mode.bindings {
+      if binding.steps.any(step => step.symbols.any(symbol => @ignored.has(symbol))) {
+        report.push(binding_at(@modes, Place { layer, index }))
+      }
+    }
+  }
+
+  report
 }
 
 fn binding_at<S: Symbol, C: Copy + Owned>(

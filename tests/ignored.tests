@@ -123,3 +123,12 @@ test "a binding that lists a lock doesn't take a shortcut away" {
   var keys = Dispatcher([lower, upper], 500ms, 5s, locks)
   expect fed(edit keys, "ctrl+num+s", 0s) == "save[ctrl+num+s]"
 }
+
+test "the bindings that list an ignored symbol are reported, in order" {
+  lower = mode_of([("x caps", "second"), ("...", "any"), ("caps+num", "both")])
+  upper = mode_of([("ctrl+s", "save"), ("num+...", "open")])
+  report = Dispatcher([lower, upper], 500ms, ignored: locks).disabled_bindings()
+  expect "{report}" == "[x caps (second, in m), caps+num (both, in m), num+... (open, in m)]"
+  expect report.map(found => found.layer) == [0, 0, 1]
+  expect Dispatcher([lower, upper], 500ms).disabled_bindings().is_empty()
+}

@@ -292,13 +292,13 @@ test "the same commands fire at the same times with the locks on or off" (_seed:
   expect with_locks.results.map(result => result.0) == plain.results.map(result => result.0)
 }
 
-fn results_of(modes: List<Mode<Int, Command>>, input: [Int]) -> List<Result> {
-  var keys = Dispatcher(modes, 1s), results = List<Result>()
+fn results_of(modes: List<Mode<Int, Command>>, input: [Int], ignored: Int = 0) -> List<Result> {
+  var keys = Dispatcher(modes, 1s, ignored: symbols_of(ignored)), results = List<Result>()
   for bits in input {
-    keys.feed(symbols_of(bits), 0s, (output, edit _) => results.push(result_of(output, ignored: 0)))
+    keys.feed(symbols_of(bits), 0s, (output, edit _) => results.push(result_of(output, ignored)))
   }
 
-  keys.flush((output, edit _) => results.push(result_of(output, ignored: 0)))
+  keys.flush((output, edit _) => results.push(result_of(output, ignored)))
   results
 }
 
@@ -321,6 +321,29 @@ test "the report agrees with what happens when each binding is typed" (_seed: In
   // No other input makes a hidden binding fire either.
   fired = results_of(modes, List.filled_by(200, _ => random_fed_chord()))
   for (hidden, _) in expected { expect not fired.any(result => result.0 == hidden) }
+}
+
+test "with ignored symbols, a typed binding fires unless it's hidden or disabled" (_seed: Int) {
+  stack = random_stack()
+  modes = modes_of(stack)
+  ignored = Sim.below(8)
+  keys = Dispatcher(modes, 1s, ignored: symbols_of(ignored))
+  disabled = keys.disabled_bindings().map(found => found.binding.command)
+  blamed = Map.of(
+    shadows(modes),
+    shadow => (shadow.hidden.binding.command, shadow.hidden_by.binding.command),
+  )
+  for layer, sequences in stack {
+    for sequence in sequences {
+      command = (layer, sequence)
+      fired = results_of(modes, sequence.map(step => step.typed(spare)), ignored)[0].0
+      if disabled.has(command) {
+        expect fired != command
+      } else {
+        expect fired == (blamed.get(command) else command)
+      }
+    }
+  }
 }
 
 // Whether `steps` matches every input that `others` matches, or a start of each.
