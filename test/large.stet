@@ -14,14 +14,18 @@ fn Totals.add(edit self, output: Output<Int, Int>) {
   }
 }
 
+// The first two of the ignored symbols are held all along, as locks are.
 fn dispatched(
   take modes: List<Mode<Int, Int>>,
   input: [Int],
   half_typed_timeout: Timeout?,
+  ignored: [Int],
 ) -> Totals {
-  var keys = Dispatcher(modes, timeout: 1s, half_typed_timeout), totals = Totals {}
+  var keys = Dispatcher(modes, timeout: 1s, half_typed_timeout, ignored), totals = Totals {}
+  var chord = [0].list() + ignored.first_items(2)
   for symbol in input {
-    keys.feed([symbol], 0s, (output, edit _) => totals.add(output))
+    chord[0] = symbol
+    keys.feed(chord, 0s, (output, edit _) => totals.add(output))
   }
 
   keys.flush((output, edit _) => totals.add(output))
@@ -30,7 +34,7 @@ fn dispatched(
 }
 
 // Four modes bind the same 50,000 sequences of three steps, so the top one hides all the rest.
-fn many_bindings(half_typed_timeout: Timeout?) {
+fn many_bindings(half_typed_timeout: Timeout?, ignored: [Int] = []) {
   var start = Clock.monotonic(), modes = List<Mode<Int, Int>>()
   for layer in 0..4 {
     var mode = Mode<Int, Int>("layer {layer}")
@@ -47,23 +51,23 @@ fn many_bindings(half_typed_timeout: Timeout?) {
   var rng = random.new(1)
   input = List.filled_by(1_000_000, _ => rng.below(60))
   start = Clock.monotonic()
-  totals = dispatched(modes, input, half_typed_timeout)
+  totals = dispatched(modes, input, half_typed_timeout, ignored)
   Console.print("1,000,000 chords fired {totals.commands} commands in {Clock.monotonic() - start}")
 }
 
 // The worst case: a long binding that keeps failing at its last step.
-fn long_binding(half_typed_timeout: Timeout?) {
+fn long_binding(half_typed_timeout: Timeout?, ignored: [Int] = []) {
   var mode = Mode<Int, Int>("long")
   mode.bind(List.filled(999, [0].list()) + [[1].list()], 0)
   start = Clock.monotonic()
-  totals = dispatched([mode], List.filled(10_000, 0) + [1], half_typed_timeout)
+  totals = dispatched([mode], List.filled(10_000, 0) + [1], half_typed_timeout, ignored)
   if totals.commands != 1 or totals.consumed != 1000 { panic("the long binding didn't fire once") }
   Console.print("10,000 chords against a binding of 1,000 steps in {Clock.monotonic() - start}")
 }
 
 // 1,000 bindings of five open steps, against chords of 30 symbols. It's a hard case, since each
 // binding matches until its last step, and each step lists symbols from all through the chord.
-fn open_bindings<S: Symbol>(kind: Str, symbol: fn(Int) -> S) {
+fn open_bindings<S: Symbol>(kind: Str, symbol: fn(Int) -> S, ignored: [S] = []) {
   held = List.filled_by(29, n => symbol(n))
   var rng = random.new(1), mode = Mode<S, Int>("open")
   for n in 0..1000 {
@@ -71,12 +75,13 @@ fn open_bindings<S: Symbol>(kind: Str, symbol: fn(Int) -> S) {
     mode.bind_steps(start + [Chord.open([symbol(100 + n)])], n)
   }
 
-  var keys = Dispatcher([mode], timeout: 1s, half_typed_timeout: 5s), commands = 0
+  var keys = Dispatcher([mode], timeout: 1s, half_typed_timeout: 5s, ignored), commands = 0
   var start = Clock.monotonic()
   for n in 0..2000 {
     // Only every tenth chord ends a binding, so the sequence keeps failing and starting again.
     last = symbol(if n % 10 == 9 { 100 + n / 10 } else { 99 })
-    keys.feed(copy held + [last], 0s, (output, edit _) => if output is :fired(command, _) {
+    chord = copy held + [last] + ignored.first_items(2)
+    keys.feed(chord, 0s, (output, edit _) => if output is :fired(command, _) {
       if command != commands { panic("the wrong open binding fired") }
       commands += 1
     })
@@ -102,4 +107,10 @@ fn main() {
   Console.print("With 1,000 open bindings:")
   open_bindings("numbers", n => n)
   open_bindings("texts", n => "key {n.zero_pad(4)}")
+
+  Console.print("With a second timeout, and 1,000 ignored symbols of which two are held:")
+  ignored = List.filled_by(1000, n => -1 - n)
+  many_bindings(half_typed_timeout: 5s, ignored)
+  long_binding(half_typed_timeout: 5s, ignored)
+  open_bindings("numbers", n => n, ignored)
 }
