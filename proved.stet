@@ -1,7 +1,7 @@
 // Laws about several calls. This file is only here for its proofs, and users can't import it.
 import ./chords {
   Binding, Chord, Dispatcher, Mode, Output, Shadow, can_continue, is_best_match, is_hidden,
-  is_next_output, is_reported, is_stricter, shadows,
+  is_next_output, is_reported, is_stricter, shadows, stripped,
 }
 
 pub type Modes = List<Mode<Int, Int>>
@@ -73,6 +73,7 @@ fn fed_without_loss(
 // `closed`, so no later chord may join it. `open` comes after that, and may wait for more.
 pub data Referee {
   modes: Modes,
+  ignored: Set<Int>,
   closed: List<Chord<Int>>,
   open: List<Chord<Int>>,
   changes: List<Modes?>,
@@ -86,8 +87,8 @@ fn Referee.handle(edit self, output: Output<Int, Int>, edit modes: Modes) {
     @approves
       and identical(modes, @modes)
       and output.chords().is_prefix_of(input)
-      and is_next_output(@modes, input, output)
-      and not (may_wait and can_continue(@modes, input))
+      and is_next_output(@modes, stripped(input, @ignored), output.without(@ignored))
+      and not (may_wait and can_continue(@modes, stripped(input, @ignored)))
   )
 
   used = if output is :fired(_, consumed) { consumed.size } else { 1 }
@@ -96,9 +97,14 @@ fn Referee.handle(edit self, output: Output<Int, Int>, edit modes: Modes) {
   @modes = modes
 }
 
-// Whether the referee has found no fault, and has the same modes and input as the dispatcher.
+// Whether the referee has found no fault, and has the dispatcher's modes, ignored symbols and
+// input.
 pub spec fn Referee.agrees_with(self, keys: Dispatcher<Int, Int>) -> Bool {
-  @approves and identical(@modes, keys.modes) and @closed.is_empty() and @open == keys.pending
+  @approves
+    and identical(@modes, keys.modes)
+    and identical(@ignored, keys.ignored)
+    and @closed.is_empty()
+    and @open == keys.pending
 }
 
 // Every call keeps the two in agreement. So in any series of calls, each output is the right one
@@ -217,21 +223,32 @@ fn changed_modes(
 }
 
 // Types some input with no pause, flushes, and returns the first output.
-fn first_output(modes: Modes, input: [List<Int>]) -> Output<Int, Int>? {
+fn first_output(take keys: Dispatcher<Int, Int>, input: [List<Int>]) -> Output<Int, Int>? {
   spec chords = input.map(symbols => Chord(symbols))
+  spec modes = old keys.modes
+  spec ignored = old keys.ignored
+
+  proved require keys.pending.is_empty()
 
   claim if result is some(output) {
-    is_next_output(modes, chords, output)
+    is_next_output(modes, stripped(chords, ignored), output.without(ignored))
+      and output.chords().is_prefix_of(chords)
   } else {
     input.is_empty()
   }
 
-  var keys = Dispatcher(modes, 1s)
   for at, symbols in input {
-    invariant keys.pending == chords[..at] and (at == 0 or keys.deadline() == 1s)
+    invariant keys.pending == chords[..at]
+      and (at == 0 or (keys.deadline() is some(deadline) and deadline > 0s))
+    invariant identical(keys.modes, modes) and identical(keys.ignored, ignored)
 
     if first_fed(edit keys, symbols, 0s) is some(output) {
-      proof later_input_is_irrelevant(modes, chords[..at + 1], chords, output)
+      proof later_input_is_irrelevant(
+        modes,
+        stripped(chords[..at + 1], ignored),
+        stripped(chords, ignored),
+        output.without(ignored),
+      )
       return output
     }
   }
@@ -242,12 +259,15 @@ fn first_output(modes: Modes, input: [List<Int>]) -> Output<Int, Int>? {
 // A chord that comes in time joins the pending input, and they wait if a binding could use more.
 fn first_fed(edit keys: Dispatcher<Int, Int>, symbols: [Int], now: Duration) -> Output<Int, Int>? {
   spec input = old keys.pending + [Chord(symbols)]
+  spec seen = stripped(input, old keys.ignored)
 
   proved require if keys.deadline() is some(deadline) { now < deadline }
 
   claim identical(keys.modes, old keys.modes) and keys.timeout == old keys.timeout
   claim if result is some(output) {
-    is_next_output(keys.modes, input, output) and not can_continue(keys.modes, input)
+    is_next_output(keys.modes, seen, output.without(keys.ignored))
+      and output.chords().is_prefix_of(input)
+      and not can_continue(keys.modes, seen)
   } else {
     keys.pending == input
   }
@@ -261,10 +281,16 @@ fn first_fed(edit keys: Dispatcher<Int, Int>, symbols: [Int], now: Duration) -> 
 }
 
 fn first_flushed(edit keys: Dispatcher<Int, Int>) -> Output<Int, Int>? {
+  spec input = old keys.pending
+  spec ignored = old keys.ignored
+
+  claim identical(keys.modes, old keys.modes)
+  claim keys.pending.is_empty()
   claim if result is some(output) {
-    is_next_output(old keys.modes, old keys.pending, output)
+    is_next_output(keys.modes, stripped(input, ignored), output.without(ignored))
+      and output.chords().is_prefix_of(input)
   } else {
-    (old keys.pending).is_empty()
+    keys.pending == input
   }
 
   var first: Output<Int, Int>? = none
@@ -403,7 +429,7 @@ pub fn report_agrees_with_dispatch(
   expected = if shadow is some(found) { found.hidden_by.binding } else { typed }
   proof wins_its_own_steps(modes[layer], index)
   proof spare_acts_as_open(modes, typed, chords, spare, expected)
-  output = first_output(modes, input) else return proof_only(false)
+  output = first_output(Dispatcher(modes, 1s), input) else return proof_only(false)
   proof only_the_winner_fires(modes, expected, chords, output)
   proof_only(fires(output, expected, chords))
 }
