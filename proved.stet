@@ -403,16 +403,20 @@ pub spec fn types_steps(input: [Chord<Int>], steps: [Chord<Int>], spare: Int) ->
 }
 
 // A binding that the report leaves out fires when it's typed, with a spare symbol in each open
-// step. For one that it names, the binding that it blames fires first.
+// step. For one that it names, the binding that it blames fires first. That's whatever is ignored,
+// so long as the binding isn't disabled.
 pub fn report_agrees_with_dispatch(
   modes: Modes,
+  ignored: [Int],
   layer: Size,
   index: Size,
   input: [List<Int>],
   spare: Int,
 ) -> ProofOnly<Bool> {
   proved require layer < modes.size and index < modes[layer].bindings.size
-  proved require modes[layer].bindings[index].is_exact() or is_spare(modes, spare)
+  proved require modes[layer].bindings[index].is_exact()
+    or (is_spare(modes, spare) and not ignored.has(spare))
+  proved require not modes[layer].bindings[index].lists_any(Set.of(ignored))
   proved require types_steps(
     input.map(symbols => Chord(symbols)),
     modes[layer].bindings[index].steps,
@@ -429,7 +433,11 @@ pub fn report_agrees_with_dispatch(
   expected = if shadow is some(found) { found.hidden_by.binding } else { typed }
   proof wins_its_own_steps(modes[layer], index)
   proof spare_acts_as_open(modes, typed, chords, spare, expected)
-  output = first_output(Dispatcher(modes, 1s), input) else return proof_only(false)
+  keys = Dispatcher(modes, 1s, ignored: ignored)
+  spec left_out = keys.ignored
+  output = first_output(keys, input) else return proof_only(false)
+  proof nothing_is_stripped(typed, chords, spare, left_out)
+  prove output.without(left_out) == output
   proof only_the_winner_fires(modes, expected, chords, output)
   proof_only(fires(output, expected, chords))
 }
@@ -490,6 +498,25 @@ proof fn spare_acts_as_open(
   }
 }
 
+// Typing a binding that isn't disabled takes no ignored symbol.
+proof fn nothing_is_stripped(
+  typed: Binding<Int, Int>,
+  input: [Chord<Int>],
+  spare: Int,
+  ignored: Set<Int>,
+) {
+  require typed.is_exact() or not ignored.has(spare)
+  require types_steps(input, typed.steps, spare), not typed.lists_any(ignored)
+
+  claim stripped(input, ignored) == input
+
+  prove every chord in input {
+    every symbol in chord.symbols { not ignored.has(symbol) }
+  }
+
+  prove every at, chord in input { stripped(input, ignored)[at] == chord }
+}
+
 // No binding is hidden by another of its own mode.
 proof fn wins_its_own_steps(mode: Mode<Int, Int>, index: Size) {
   require index < mode.bindings.size
@@ -529,6 +556,16 @@ pub proof fn hidden_never_fires(modes: Modes, layer: Size, index: Size, input: [
   require is_best_match(modes, layer, index, input)
 
   claim not is_reported(shadows(modes), layer, modes[layer].bindings[index])
+}
+
+// Whatever the input, a disabled binding doesn't match it, and so never fires.
+pub fn disabled_never_matches(keys: Dispatcher<Int, Int>, input: [Chord<Int>]) -> ProofOnly<Bool> {
+  spec seen = stripped(input, keys.ignored)
+
+  claim result
+
+  disabled = keys.disabled_bindings()
+  proof_only(every found in disabled { not found.binding.matches(seen) })
 }
 
 // Whatever the input, a command gets the chords as they were fed, one for each step of a binding of

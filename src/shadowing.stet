@@ -79,6 +79,18 @@ fn shadow_at<S: Symbol, C: Copy + Owned>(modes: [Mode<S, C>], place: Place) -> S
 // The rest of the report, for a dispatcher that ignores symbols. A binding that lists one of them
 // can never fire, even with nothing above it. They're in the same order as for `shadows`.
 pub fn Dispatcher.disabled_bindings(self) -> List<LayeredBinding<S, C>> {
+  claim every found in result { found.is_in(@modes) and found.binding.lists_any(@ignored) }
+  claim every layer, mode in @modes {
+    every binding in mode.bindings {
+      if binding.lists_any(@ignored) {
+        any found in result { found.layer == layer and identical(found.binding, binding) }
+      }
+    }
+  }
+
+  claim never panics
+  claim terminates
+
   var report = List<LayeredBinding<S, C>>()
   for layer, mode in @modes {
     for index, binding in mode.bindings {
@@ -97,6 +109,12 @@ fn binding_at<S: Symbol, C: Copy + Owned>(
 ) -> LayeredBinding<S, C> {
   mode = modes[place.layer]
   LayeredBinding { layer: place.layer, mode: mode.name, binding: mode.bindings[place.index] }
+}
+
+pub spec fn Binding.lists_any(self, symbols: Set<S>) -> Bool {
+  any step in @steps {
+    any symbol in step.symbols { symbols.has(symbol) }
+  }
 }
 
 pub spec fn is_reported<S: Symbol, C: Copy + Owned>(
