@@ -606,6 +606,51 @@ pub proof fn exact_binding_keeps_its_input(
   claim fired == exact
 }
 
+// If two inputs differ only in ignored symbols, they're one input to the rules for waiting and for
+// the timeout. Either both hand a chord back, or both fire the same command on as many chords.
+pub proof fn locks_make_no_difference(
+  modes: Modes,
+  locks: Set<Int>,
+  on: [Chord<Int>],
+  off: [Chord<Int>],
+  output_on: Output<Int, Int>,
+  output_off: Output<Int, Int>,
+) {
+  require on.size == off.size
+  require every at, chord in on { differ_only_in(locks, chord, off[at]) }
+  require is_next_output(modes, stripped(on, locks), output_on.without(locks))
+  require is_next_output(modes, stripped(off, locks), output_off.without(locks))
+
+  claim stripped(on, locks) == stripped(off, locks)
+  claim match output_on {
+    :fired(command, consumed) =>
+      output_off is :fired(same, others) and same == command and others.size == consumed.size
+    :unused(_) => output_off is :unused(_)
+  }
+
+  input = stripped(on, locks)
+  other = stripped(off, locks)
+  prove every at, chord in input { chord == other[at] } by {
+    same_members_sorted(chord.symbols, other[at].symbols, (x, y) => x < y)
+  }
+
+  prove input == other
+  prove every mode in modes {
+    every binding in mode.bindings {
+      if wins(modes, binding, input) { fires(output_off.without(locks), binding, input) }
+    }
+  } by {
+    only_the_winner_fires(modes, binding, input, output_off.without(locks))
+  }
+}
+
+// Whether two chords that were fed have the same symbols, apart from these.
+pub spec fn differ_only_in(symbols: Set<Int>, a: Chord<Int>, b: Chord<Int>) -> Bool {
+  not a.is_open and not b.is_open and every symbol: Int {
+    symbols.has(symbol) or a.symbols.has(symbol) == b.symbols.has(symbol)
+  }
+}
+
 // Neither order nor repeats matter to a chord, and nothing else is ignored.
 pub proof fn chords_are_sets(a: [Int], b: [Int]) {
   claim (Chord(a) == Chord(b)) == every symbol: Int { a.has(symbol) == b.has(symbol) }
