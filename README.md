@@ -70,18 +70,55 @@ fn main() {
 ```
 Each of a binding's `steps`, in a mode or in the report, has its `symbols` and says if it `is_open`.
 
+## Ignoring symbols
+A keyboard reports Num Lock and Caps Lock with every key. Give the dispatcher a list of symbols to
+ignore, and it matches each chord as if they weren't in it. Chords keep those symbols when they come
+with a command, are handed back or are read as pending.
+
+```stet
+import local/chords { Dispatcher, Mode }
+
+fn main() {
+  var base = Mode<Text, Text>("base")
+  base.bind([["ctrl", "x"], ["ctrl", "s"]], "save")
+  base.bind([["caps", "h"]], "left")
+
+  var keys = Dispatcher([base], timeout: 500ms, ignored: ["caps", "num"])
+  input: List<List<Text>> = [["ctrl", "num", "x"], ["ctrl", "num", "s"], ["a", "caps"]]
+  for symbols in input {
+    keys.feed(symbols, 0ms, (output, edit _) => match output {
+      :fired(command, fed) => Console.print("{command}, on {fed}")
+      :unused(chord) => Console.print("pass on {chord}")
+    })
+  }
+  // save, on [ctrl+num+x, ctrl+num+s]
+  // pass on a+caps
+
+  for binding in keys.disabled_bindings() { Console.print("{binding} can't fire") }
+  // caps+h (left, in base) can't fire
+}
+```
+- The list lasts as long as the dispatcher, through every change of modes. Its order and repeats
+  don't matter.
+- A chord of only ignored symbols still takes one step, and matches as the empty chord does. So
+  feeding Caps Lock by itself breaks `g g`.
+- **A binding that lists an ignored symbol is disabled,** and never fires, whether that step is
+  exact or open. `shadows` goes by the modes alone, so ask `keys.disabled_bindings()` as well. If a
+  binding is in both lists, typing it needn't fire the one that `shadows` blames.
+
 ## Calls
 | Call | What it does |
 |-|-|
 | `mode.bind(steps, command)` | Adds a binding. It fails if there are no steps, or the mode already binds them. |
 | `mode.bind_steps(steps, command)` | The same, where each step is a `Chord(symbols)` or a `Chord.open(symbols)`. Steps are only already bound if they're open in the same places. |
-| `Dispatcher(modes, timeout, half_typed_timeout)` | Takes a list of modes, with the top layer last, and two timeouts above zero. Left out, the second equals the first. |
+| `Dispatcher(modes, timeout, half_typed_timeout, ignored)` | Takes a list of modes, with the top layer last, two timeouts above zero, and the symbols to ignore. Left out, the second timeout equals the first, and nothing is ignored. |
 | `feed(symbols, now, handle)` | Takes one chord. It first resolves any input that has timed out. |
 | `tick(now, handle)` | Flushes if the deadline has come. Call it each frame, or set a timer for `deadline()` after each call. |
 | `flush(handle)` | Resolves all of the pending input, as if no more will come. |
 | `change_modes(change, handle)` | Flushes in the old modes, and then lets `change` edit the list of modes. |
-| `pending`, `modes`, `deadline()` | The chords that are waiting, the stack, and when the wait ends. |
+| `pending`, `modes`, `ignored`, `deadline()` | The chords that are waiting, the stack, the set of ignored symbols, and when the wait ends. |
 | `shadows(modes)` | Lists the bindings that can never fire in a stack, and what hides each. |
+| `disabled_bindings()` | Lists the bindings in a dispatcher's stack that can never fire because they list an ignored symbol, from the bottom mode up and in the order they were bound. |
 
 `handle` is called with each output and the list of modes. If a command changes modes, edit that
 list, as in `(output, edit modes) => if output is :fired(:insert, _) { modes.push(insert_mode) }`.
@@ -94,7 +131,7 @@ before you restart that clock, as for a new round, or pending input will wait fo
 ## How input is resolved
 - A chord is a set of symbols. It may be empty, as for a stick at neutral. Deciding which presses
   count as together is up to you. Each step takes one chord, and a mode binds some input if it has a
-  binding that matches it.
+  binding that matches it. All of these rules go by the input without its ignored symbols.
 - **A binding is hidden if a single binding in a higher mode matches every input that it does, or a
   start of each.** So an upper `g` fires at once, and hides a lower `g g`, and an upper `...` hides
   everything. Otherwise modes share prefixes: an upper `x a` and a lower `x b` both work, and so do
@@ -130,6 +167,10 @@ Bindings that have an open step are tried one by one, so their cost grows with t
 the pending input. With 1,000 of five steps, which all match until the last, a chord of 30 numbers
 took 0.4 ms and one of 30 texts took 0.7 ms. The report for two such modes took 0.1 s.
 
+A dispatcher that ignores symbols copies the pending input without them for each lookup. With 1,000
+ignored symbols, two of them always held, the million chords took about a quarter longer. With
+1,000 chords pending, a chord took four times as long, or 0.1 ms. One that ignores none makes no copy.
+
 ## How the report prints
 A space separates steps, `+` joins a chord's symbols, and `()` is the empty chord. An open step ends
 in three dots, as in `down+punch+...`, and is just `...` if it lists nothing. A symbol goes in
@@ -154,6 +195,11 @@ that's printed on its own, which is still the text that was typed.
 - A command fires only on chords that match its steps, and gets them just as they were fed. A
   binding with an open step never takes input from an all-exact binding of the same mode and length
   that matches it.
+- The ignored symbols are just those that you listed, and never change. Each chord is matched as its
+  other symbols, and whole if nothing is ignored. So two inputs that differ only in ignored symbols
+  wait alike and for the same timeout, and then fire the same command on as many chords, or both
+  hand a chord back. Every chord still comes out just as it was fed.
+- `disabled_bindings` names exactly the bindings that list an ignored symbol, and they never fire.
 - Only you change the modes. The stack is just what you gave the new dispatcher, or what a handler
   or `change` last left. `change` is called once, after the flush, and its failure is passed on.
 - The timeouts are the ones that you gave. The deadline is the second timeout after the latest chord
@@ -166,9 +212,9 @@ that's printed on its own, which is still the text that was typed.
   longest binding in the stack. While one could, only the deadline, a flush or `change_modes` ends
   the wait.
 - The report names exactly the hidden bindings, each once, from the bottom mode up and in the order
-  they were bound. Type a binding into a new dispatcher with no pause, with a spare symbol in each
-  open step, and flush: the first output is that binding if the report leaves it out, and otherwise
-  is the one that the report blames.
+  they were bound. Type a binding that isn't disabled into a new dispatcher with no pause, with a
+  spare symbol that isn't ignored in each open step, and flush: the first output is that binding if
+  the report leaves it out, and otherwise is the one that the report blames.
 - Two exact chords are equal just when they have the same symbols, an open step keeps its symbols as
   an exact one does, and no two symbols of a built-in type have the same rank. A mode keeps its
   name. `bind` and `bind_steps` fail only as described, with the matching error, and then change
@@ -184,9 +230,10 @@ any output. The rest are proved for the types and handlers in this project. Noth
 or a hang in your own handler, `change` or `rank`, or running out of memory.
 
 **Only tested:** the printed text of chords, errors and the report, including which symbols are
-quoted and that they can be read back, and that a deadline stops at the largest Duration. Whole
-sessions are also compared with a plain model, which checks the proofs' reading of the rules. The
-costs above are only measured, by test/large.stet, and no test fails if they grow.
+quoted and that they can be read back, that `disabled_bindings` lists each once and in order, and
+that a deadline stops at the largest Duration. Whole sessions are also compared with a plain model,
+which checks the proofs' reading of the rules, and with the locks on and off. The costs above are
+only measured, by test/large.stet, and no test fails if they grow.
 
 **Checked at run time:** a timeout that isn't above zero panics, and so does a chord with two
 different symbols of the same rank. Nothing finds such a tie until both are in one chord, which may
