@@ -169,7 +169,7 @@ took 0.4 ms and one of 30 texts took 0.7 ms. The report for two such modes took 
 
 A dispatcher that ignores symbols copies the pending input without them for each lookup. With 1,000
 ignored symbols, two of them always held, the million chords took about a quarter longer. With
-1,000 chords pending, a chord took four times as long, or 0.1 ms. One that ignores none makes no copy.
+1,000 chords pending, a chord took four times as long, or 0.1 ms. With none, there is no copy.
 
 ## How the report prints
 A space separates steps, `+` joins a chord's symbols, and `()` is the empty chord. An open step ends
