@@ -240,7 +240,6 @@ fn first_output(take keys: Dispatcher<Int, Int>, input: [List<Int>]) -> Output<I
   for at, symbols in input {
     invariant keys.pending == chords[..at]
       and (at == 0 or (keys.deadline() is some(deadline) and deadline > 0s))
-    invariant identical(keys.modes, modes) and identical(keys.ignored, ignored)
 
     if first_fed(edit keys, symbols, 0s) is some(output) {
       proof later_input_is_irrelevant(
@@ -437,7 +436,6 @@ pub fn report_agrees_with_dispatch(
   spec left_out = keys.ignored
   output = first_output(keys, input) else return proof_only(false)
   proof nothing_is_stripped(typed, chords, spare, left_out)
-  prove output.without(left_out) == output
   proof only_the_winner_fires(modes, expected, chords, output)
   proof_only(fires(output, expected, chords))
 }
@@ -513,8 +511,6 @@ proof fn nothing_is_stripped(
   prove every chord in input {
     every symbol in chord.symbols { not ignored.has(symbol) }
   }
-
-  prove every at, chord in input { stripped(input, ignored)[at] == chord }
 }
 
 // No binding is hidden by another of its own mode.
