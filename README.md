@@ -189,9 +189,9 @@ that's printed on its own, which is still the text that was typed.
 - No input is lost, doubled or reordered. After any call, the chords given to the handler and then
   those still pending are just those that were fed, however the handler changes the modes, and even
   if a change from outside fails.
-- Every output follows the rules above, for the modes as they were last set. So a handler's change
-  applies to all of the input behind that output, whether that's a command or a chord handed back.
-  No output is a binding that's in the report for those modes.
+- When a wait ends, the binding that wins by rules 1 to 3 above fires, or the first chord is handed
+  back if none matches. A binding that's in the report never fires. Each output goes by the modes as
+  they were last set, so a handler's change applies to all of the input that's left.
 - A command fires only on chords that match its steps, and gets them just as they were fed. A
   binding with an open step never takes input from an all-exact binding of the same mode and length
   that matches it.
@@ -203,24 +203,27 @@ that's printed on its own, which is still the text that was typed.
 - Only you change the modes. The stack is just what you gave the new dispatcher, or what a handler
   or `change` last left. `change` is called once, after the flush, and its failure is passed on.
 - The timeouts are the ones that you gave. The deadline is the second timeout after the latest chord
-  if the pending input is half typed, and the first otherwise. So it's the first just when ending
-  the wait would begin by firing a command, however the handler changed the modes. A chord that
-  comes at or after the deadline never joins the input before it.
+  if the pending input is half typed, and the first otherwise, however the handler changed the
+  modes. A chord that comes at or after the deadline never joins the input before it.
 - A flush leaves nothing pending, and nor does a tick at or after the deadline. An earlier tick
   changes nothing.
-- Input only stays pending while a longer binding could still fire, so it's always shorter than the
-  longest binding in the stack. While one could, only the deadline, a flush or `change_modes` ends
-  the wait.
+- Pending input is always shorter than the longest binding in the stack. While a longer binding
+  could still fire, only the deadline, a flush or `change_modes` ends the wait.
+- Input should only wait while a longer binding could still fire. **That's proved only if no binding
+  is disabled.** Input also waits for a disabled binding, which can delay a command or run a
+  different one. That's a bug, and REVIEWS.md has the cases. To avoid it, leave out the bindings
+  that `disabled_bindings` names.
 - The report names exactly the hidden bindings, each once, from the bottom mode up and in the order
-  they were bound. Type a binding that isn't disabled into a new dispatcher with no pause, with a
-  spare symbol that isn't ignored in each open step, and flush: the first output is that binding if
-  the report leaves it out, and otherwise is the one that the report blames.
+  they were bound.
+- The report agrees with dispatch, for each binding that isn't disabled. Type its steps into a new
+  dispatcher with no pause, and flush. If the report names it, the binding that's blamed fires
+  first. If not, it fires itself. To type an open step, add a spare symbol that isn't ignored.
 - Two exact chords are equal just when they have the same symbols, an open step keeps its symbols as
   an exact one does, and no two symbols of a built-in type have the same rank. A mode keeps its
   name. `bind` and `bind_steps` fail only as described, with the matching error, and then change
   nothing.
 - Quoting never leaves a symbol's text empty, starting with a space, or holding a control character
-  or one of the listed blanks. That the report quotes each of its symbols is only tested.
+  or one of the listed blanks. That the report uses this quoting is only tested.
 - The calls in the table all end, and don't panic, apart from the two checks at run time below.
 
 **Where the proofs stop.** Your types run the same code, but the proofs aren't run again for them.
@@ -232,8 +235,8 @@ or a hang in your own handler, `change` or `rank`, or running out of memory.
 **Only tested:** the printed text of chords, errors and the report, including which symbols are
 quoted and that they can be read back, that `disabled_bindings` lists each once and in order, and
 that a deadline stops at the largest Duration. Whole sessions are also compared with a plain model,
-which checks the proofs' reading of the rules, and with the locks on and off. The costs above are
-only measured, by test/large.stet, and no test fails if they grow.
+and with the locks on and off, though those tests miss the wait for a disabled binding too. The
+costs above are only measured, by test/large.stet, and no test fails if they grow.
 
 **Checked at run time:** a timeout that isn't above zero panics, and so does a chord with two
 different symbols of the same rank. Nothing finds such a tie until both are in one chord, which may
