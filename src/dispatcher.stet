@@ -25,7 +25,7 @@ pub type Dispatcher<S: Symbol, C: Copy + Owned> {
   last_fed_at: Duration,
 }
   // Input only waits for a binding that could still fire.
-  claim @pending.is_empty() or can_continue(@modes, stripped(@pending, @ignored))
+  claim @pending.is_empty() or can_continue_without(@modes, stripped(@pending, @ignored), @ignored)
   // It never outgrows the longest binding.
   claim @pending.is_empty() or any mode in @modes {
     any binding in mode.bindings { @pending.size < binding.steps.size }

@@ -39,17 +39,28 @@ pub spec fn is_hidden<S: Symbol, C: Copy + Owned>(
   any higher, mode in modes { higher > layer and mode.matches(steps) }
 }
 
-// Whether the input is the start of a longer binding, and no higher mode would take it if the rest
-// of that binding were typed.
+// Whether the input is the start of a longer binding that isn't disabled, and no higher mode would
+// take it if the rest of that binding were typed.
+pub spec fn can_continue_without<S: Symbol, C: Copy + Owned>(
+  modes: [Mode<S, C>],
+  input: [Chord<S>],
+  ignored: Set<S>,
+) -> Bool {
+  any layer, mode in modes {
+    any binding in mode.bindings {
+      binding.extends(input)
+        and not binding.lists_any(ignored)
+        and not is_hidden(modes, layer, input + binding.steps[input.size..])
+    }
+  }
+}
+
+// The same, where nothing is ignored.
 pub spec fn can_continue<S: Symbol, C: Copy + Owned>(
   modes: [Mode<S, C>],
   input: [Chord<S>],
 ) -> Bool {
-  any layer, mode in modes {
-    any binding in mode.bindings {
-      binding.extends(input) and not is_hidden(modes, layer, input + binding.steps[input.size..])
-    }
-  }
+  can_continue_without(modes, input, Set())
 }
 
 // Whether a binding wins the input in the highest mode that has a match.

@@ -15,6 +15,9 @@ type Result = (Command?, List<Int>)
 // No binding lists this symbol.
 const spare = 8
 
+// The rules assume that there's still a spare symbol when that one is ignored.
+const never_ignored = 16
+
 fn symbols_of(bits: Int) -> List<Int> { [2, spare, 1, 4].filter(bit => (bits & bit) != 0) }
 
 fn Step.takes(self, bits: Int) -> Bool {
@@ -92,11 +95,11 @@ fn winner(stack: Stack, is_candidate: fn([Step]) -> Bool) -> Command? {
 }
 
 // Whether typing the rest of some longer binding would fire a command that uses more than the
-// input.
-fn could_grow(stack: Stack, input: List<Int>) -> Bool {
+// input. What's typed next loses its ignored symbols too.
+fn could_grow(stack: Stack, input: List<Int>, ignored: Int) -> Bool {
   stack.flatten().any(steps => {
     if steps.size <= input.size or not is_match(steps[..input.size], input) { return false }
-    whole = input + steps[input.size..].map(step => step.typed(spare))
+    whole = input + steps[input.size..].map(step => step.typed(never_ignored) & ~ignored)
     winner(stack, other => is_match(other, whole)) is some((_, fired)) and fired.size > input.size
   })
 }
@@ -126,7 +129,7 @@ fn Model.input(self) -> List<Int> { @pending.map(bits => bits & ~@ignored) }
 
 fn Model.resolve(edit self, may_wait: Bool) {
   while not @pending.is_empty() {
-    if may_wait and could_grow(@stack(), @input()) { return }
+    if may_wait and could_grow(@stack(), @input(), @ignored) { return }
 
     result: Result = match winner(@stack(), steps => is_match(steps, @input())) {
       some(command) => (command, @pending[..command.1.size])
@@ -290,6 +293,63 @@ test "the same commands fire at the same times with the locks on or off" (_seed:
   }
 
   expect with_locks.results.map(result => result.0) == plain.results.map(result => result.0)
+}
+
+fn Plan.without_disabled(self, ignored: Int) -> Plan {
+  stacks = @stacks.map(
+    stack => stack.map(
+      sequences => sequences.filter(steps => steps.all(step => (step.typed(0) & ignored) == 0))
+    )
+  )
+  Plan { ..self, stacks }
+}
+
+// A dispatcher and its outputs, for the tests that compare two of them and don't use the model.
+type Session { keys: Dispatcher<Int, Command>, recorder: Recorder }
+
+fn Session.new(plan: Plan, half_typed_timeout: Timeout, ignored: Int) -> Session {
+  Session {
+    keys: Dispatcher(modes_of(plan.stack(0)), 3s, half_typed_timeout, symbols_of(ignored)),
+    recorder: Recorder { plan, ignored },
+  }
+}
+
+fn Session.feed(edit self, bits: Int, now: Duration) {
+  @keys.feed(symbols_of(bits), now, (output, edit modes) => @recorder.handle(output, edit modes))
+}
+
+fn Session.tick(edit self, now: Duration) {
+  @keys.tick(now, (output, edit modes) => @recorder.handle(output, edit modes))
+}
+
+fn Session.stack(self) -> Stack { @recorder.plan.stack(@recorder.turn) }
+
+fn expect_alike(a: Session, b: Session) {
+  expect a.recorder.results == b.recorder.results
+  expect a.keys.pending == b.keys.pending
+  expect a.keys.deadline() == b.keys.deadline()
+}
+
+test "a disabled binding makes no difference to any output, pending input or deadline" (
+  _seed: Int,
+) {
+  plan = random_plan()
+  ignored = 1 + Sim.below(15)
+  second = sim.one_of([1s, 3s, 5s])
+  var whole = Session(plan, second, ignored)
+  var pruned = Session(plan.without_disabled(ignored), second, ignored), now = 0s
+  for _ in 0..50 {
+    for bits in random_input(whole.stack()) {
+      whole.feed(bits, now)
+      pruned.feed(bits, now)
+      expect_alike(whole, pruned)
+    }
+
+    now += sim.one_of([0s, 0s, 1s, 3s, 5s, -3s])
+    whole.tick(now)
+    pruned.tick(now)
+    expect_alike(whole, pruned)
+  }
 }
 
 fn results_of(modes: List<Mode<Int, Command>>, input: [Int], ignored: Int = 0) -> List<Result> {
