@@ -1,10 +1,7 @@
 # Notes
 
 ## Open questions
-- **Is a second list the right way to report a binding that lists an ignored symbol?** With caps
-  ignored, `caps+a` can never fire, so rule 5 needs the report to name it. But there may be no
-  binding to blame, and changing `Shadow` to allow for that would break today's programs. So
-  `disabled_bindings` names these, and `shadows` still goes by the modes alone.
+None.
 
 ## Rules that must always hold
 1. No input is lost, doubled or reordered. Each chord goes to exactly one command, is handed back or
@@ -38,6 +35,8 @@
     command, is handed back or is read as pending.
 15. The ignored symbols are just those that the dispatcher was made with, through every change of
     modes. Their order and repeats don't matter, and with none, each chord is matched whole.
+16. A disabled binding makes no difference to any output, pending input or deadline, however its
+    mode was stacked.
 
 ## Other rules
 - Input that came after a command that changed the modes gets the new modes. Input that came before

@@ -102,9 +102,10 @@ fn main() {
   don't matter.
 - A chord of only ignored symbols still takes one step, and matches as the empty chord does. So
   feeding Caps Lock by itself breaks `g g`.
-- **A binding that lists an ignored symbol is disabled,** and never fires, whether that step is
-  exact or open. `shadows` goes by the modes alone, so ask `keys.disabled_bindings()` as well. If a
-  binding is in both lists, typing it needn't fire the one that `shadows` blames.
+- **A binding that lists an ignored symbol is disabled,** whether that step is exact or open. It
+  stays in its mode, but it never fires, and input never waits for it. `shadows` goes by the modes
+  alone, so ask `keys.disabled_bindings()` as well. If a binding is in both lists, typing it needn't
+  fire the one that `shadows` blames.
 
 ## Calls
 | Call | What it does |
@@ -209,10 +210,8 @@ that's printed on its own, which is still the text that was typed.
   changes nothing.
 - Pending input is always shorter than the longest binding in the stack. While a longer binding
   could still fire, only the deadline, a flush or `change_modes` ends the wait.
-- Input should only wait while a longer binding could still fire. **That's proved only if no binding
-  is disabled.** Input also waits for a disabled binding, which can delay a command or run a
-  different one. That's a bug, and REVIEWS.md has the cases. To avoid it, leave out the bindings
-  that `disabled_bindings` names.
+- Input only stays pending while a longer binding could still fire, whatever is ignored. So it never
+  waits for one that's hidden or disabled.
 - The report names exactly the hidden bindings, each once, from the bottom mode up and in the order
   they were bound.
 - The report agrees with dispatch, for each binding that isn't disabled. Type its steps into a new
@@ -235,7 +234,7 @@ or a hang in your own handler, `change` or `rank`, or running out of memory.
 **Only tested:** the printed text of chords, errors and the report, including which symbols are
 quoted and that they can be read back, that `disabled_bindings` lists each once and in order, and
 that a deadline stops at the largest Duration. Whole sessions are also compared with a plain model,
-and with the locks on and off, though those tests miss the wait for a disabled binding too. The
+with the locks on and off, and with and without their disabled bindings. The
 costs above are only measured, by test/large.stet, and no test fails if they grow.
 
 **Checked at run time:** a timeout that isn't above zero panics, and so does a chord with two

@@ -8,6 +8,7 @@ test "the trie agrees with a search of the list" (
   sequences: List<List<Digit>>,
   digits: List<Digit>,
 ) {
+  ignored: List<Digit> = each([], [1])
   var mode = Mode<Int, ()>("mode")
   for sequence in sequences {
     is_new = not mode.bindings.any(binding => binding.steps == chords_of(sequence))
@@ -22,12 +23,13 @@ test "the trie agrees with a search of the list" (
   }
 
   bound = mode.bindings.map(binding => binding.steps)
+  enabled = bound.filter(steps => not chords_of(ignored).any(chord => steps.has(chord)))
   for size in 0..=digits.size {
     input = chords_of(digits[..size])
-    found = mode.look_up(input)
+    found = mode.look_up(input, Set.of(ignored.map(digit => Int(digit))), may_wait: true)
     matches = bound.filter(steps => input.starts_with(steps))
     expect found.best.map(at => bound[at]) == matches.max_by(steps => steps.size)
-    expect found.can_grow == bound.any(steps => steps.size > size and steps.starts_with(input))
+    expect found.can_grow == enabled.any(steps => steps.size > size and steps.starts_with(input))
   }
 }
 

@@ -1,6 +1,6 @@
 // Laws about several calls. This file is only here for its proofs, and users can't import it.
 import ./chords {
-  Binding, Chord, Dispatcher, Mode, Output, Shadow, can_continue, is_best_match, is_hidden,
+  Binding, Chord, Dispatcher, Mode, Output, Shadow, can_continue_without, is_best_match, is_hidden,
   is_next_output, is_reported, is_stricter, shadows, stripped,
 }
 
@@ -88,7 +88,7 @@ fn Referee.handle(edit self, output: Output<Int, Int>, edit modes: Modes) {
       and identical(modes, @modes)
       and output.chords().is_prefix_of(input)
       and is_next_output(@modes, stripped(input, @ignored), output.without(@ignored))
-      and not (may_wait and can_continue(@modes, stripped(input, @ignored)))
+      and not (may_wait and can_continue_without(@modes, stripped(input, @ignored), @ignored))
   )
 
   used = if output is :fired(_, consumed) { consumed.size } else { 1 }
@@ -244,6 +244,7 @@ fn first_output(take keys: Dispatcher<Int, Int>, input: [List<Int>]) -> Output<I
     if first_fed(edit keys, symbols, 0s) is some(output) {
       proof later_input_is_irrelevant(
         modes,
+        ignored,
         stripped(chords[..at + 1], ignored),
         stripped(chords, ignored),
         output.without(ignored),
@@ -266,7 +267,7 @@ fn first_fed(edit keys: Dispatcher<Int, Int>, symbols: [Int], now: Duration) -> 
   claim if result is some(output) {
     is_next_output(keys.modes, seen, output.without(keys.ignored))
       and output.chords().is_prefix_of(input)
-      and not can_continue(keys.modes, seen)
+      and not can_continue_without(keys.modes, seen, keys.ignored)
   } else {
     keys.pending == input
   }
@@ -320,12 +321,13 @@ pub fn wait_suits_its_ending(
 // Once input can't continue, nothing that follows it would have changed its first output.
 proof fn later_input_is_irrelevant(
   modes: Modes,
+  ignored: Set<Int>,
   start: [Chord<Int>],
   input: [Chord<Int>],
   output: Output<Int, Int>,
 ) {
   require start.is_prefix_of(input),
-    not can_continue(modes, start),
+    not can_continue_without(modes, start, ignored),
     is_next_output(modes, start, output)
 
   claim is_next_output(modes, input, output)
@@ -335,7 +337,7 @@ proof fn later_input_is_irrelevant(
       if binding.extends(start) { is_hidden(modes, layer, start) }
     }
   } by {
-    longer_match_is_hidden(modes, start, layer, binding)
+    longer_match_is_hidden(modes, ignored, start, layer, binding)
   }
 
   prove every mode in modes {
@@ -358,11 +360,12 @@ proof fn later_input_is_irrelevant(
 // If input can't continue, then any longer binding that it starts is hidden by a match that it has.
 proof fn longer_match_is_hidden(
   modes: Modes,
+  ignored: Set<Int>,
   start: [Chord<Int>],
   layer: Int,
   longer: Binding<Int, Int>,
 ) {
-  require not can_continue(modes, start), longer.extends(start)
+  require not can_continue_without(modes, start, ignored), longer.extends(start)
   require 0 <= layer < modes.size, modes[layer].bindings.has(longer)
   decreases modes.size - layer
 
@@ -376,7 +379,9 @@ proof fn longer_match_is_hidden(
       if higher > layer and binding.matches(whole) { is_hidden(modes, layer, start) }
     }
   } by {
-    if binding.extends(start) { longer_match_is_hidden(modes, start, higher, binding) }
+    if binding.extends(start) {
+      longer_match_is_hidden(modes, ignored, start, higher, binding)
+    }
   }
 }
 

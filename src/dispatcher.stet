@@ -142,7 +142,8 @@ fn resolve<S: Symbol, C: Copy + Owned>(
   may_wait: Bool,
   handle: fn(Output<S, C>, edit List<Mode<S, C>>),
 ) {
-  claim pending.is_empty() or (may_wait and can_continue(modes, stripped(pending, ignored)))
+  claim pending.is_empty()
+    or (may_wait and can_continue_without(modes, stripped(pending, ignored), ignored))
 
   while next_output(modes, edit pending, ignored, may_wait) is some(output) {
     decreases pending.size
@@ -160,7 +161,8 @@ fn next_output<S: Symbol, C: Copy + Owned>(
 ) -> Output<S, C>? {
   spec input = stripped(old pending, ignored)
 
-  claim (result is none) == (input.is_empty() or (may_wait and can_continue(modes, input)))
+  claim (result is none)
+    == (input.is_empty() or (may_wait and can_continue_without(modes, input, ignored)))
   claim if result is some(output) {
     output.chords() + pending == old pending
       and pending.size < old pending.size

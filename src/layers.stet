@@ -6,23 +6,28 @@ type Place { layer: Size, index: Size }
 // What to do with the start of some input.
 type Decision = wait | fire(Place) | hand_back
 
-// The highest mode that can use the input decides. It waits if it has a longer binding and more
-// input may come, and otherwise fires its best match. So a mode can delay a shorter binding
-// below it, but a mode is never kept waiting by one below it.
+// The highest mode that can use the input decides. It waits if it has a longer binding that isn't
+// disabled and more input may come, and otherwise fires its best match. So a mode can delay a
+// shorter binding below it, but a mode is never kept waiting by one below it.
 fn decide<S: Symbol, C: Copy + Owned>(
   modes: [Mode<S, C>],
   input: [Chord<S>],
+  ignored: Set<S>,
   may_wait: Bool,
 ) -> Decision {
-  claim (result is :wait) == (may_wait and can_continue(modes, input))
+  proved require every chord in input {
+    every symbol in chord.symbols { not ignored.has(symbol) }
+  }
+
+  claim (result is :wait) == (may_wait and can_continue_without(modes, input, ignored))
   claim if result is :fire(place) { is_best_match(modes, place.layer, place.index, input) }
   claim if result is :hand_back {
     every mode in modes { not mode.matches(input) }
   }
 
   for layer, mode in reverse modes {
-    found = mode.look_up(input)
-    if may_wait and found.can_grow { return :wait }
+    found = mode.look_up(input, ignored, may_wait)
+    if found.can_grow { return :wait }
     if found.best is some(index) { return :fire(Place { layer, index }) }
   }
 

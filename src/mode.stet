@@ -9,6 +9,7 @@ pub type Mode<S: Symbol, C: Copy + Owned> {
   pub readonly bindings: List<Binding<S, C>>,
   trie: Trie<S>,
   open_bindings: List<Size>,
+  symbols: Set<S>,
 }
   claim every binding in @bindings { binding.steps.size > 0 }
   // No sequence is bound twice.
@@ -25,9 +26,24 @@ pub type Mode<S: Symbol, C: Copy + Owned> {
   claim every node in @trie.nodes {
     node.path.size == 0 or any binding in @bindings { node.path.is_prefix_of(binding.steps) }
   }
+  // Each node lists just the bindings that go on from it.
+  claim every node in @trie.nodes {
+    every at in node.longer { at < @bindings.size and node.leads_to(@bindings[at].steps) }
+  }
+  claim every node in @trie.nodes {
+    every at, binding in @bindings {
+      if node.leads_to(binding.steps) { node.longer.has(at) }
+    }
+  }
   // `open_bindings` has the position of every binding that has an open step.
   claim every at in @open_bindings { at < @bindings.size }
   claim every at, binding in @bindings { binding.is_exact() or @open_bindings.has(at) }
+  // `symbols` has every symbol that a binding lists.
+  claim every binding in @bindings {
+    every step in binding.steps {
+      every symbol in step.symbols { @symbols.has(symbol) }
+    }
+  }
   // The report names a mode as it was first named.
   claim every method { @name == old @name }
 
@@ -46,7 +62,7 @@ pub fn Mode.new(take name: Text) -> Mode<S, C> {
   claim result.name == old name and result.bindings.is_empty()
   claim never panics
 
-  Mode { name, bindings: [], trie: Trie.new(), open_bindings: [] }
+  Mode { name, bindings: [], trie: Trie.new(), open_bindings: [], symbols: Set() }
 }
 
 // Binds a sequence to a command. Each step lists a chord's symbols, as in `[[:ctrl, :k], [:c]]`.
@@ -91,15 +107,26 @@ pub fn Mode.bind_steps(edit self, take steps: List<Chord<S>>, take command: C) f
   if @trie.has(steps) { fail :already_bound }
   @trie.add(steps, @bindings.size)
   if steps.any(step => step.is_open) { @open_bindings.push(@bindings.size) }
+  for step in steps { @symbols.extend(step.symbols) }
   @bindings.push(Binding { steps, command })
 }
 
-fn Mode.look_up(self, input: [Chord<S>]) -> Lookup {
-  claim result.can_grow == @extends(input)
+// What a mode makes of some input. `best` is the winner among its bindings that match a start of
+// the input. `can_grow` says whether more input may come, and the mode has a longer binding that
+// isn't disabled, and whose start matches all of the input.
+type Lookup { best: Size?, can_grow: Bool }
+
+fn Mode.look_up(self, input: [Chord<S>], ignored: Set<S>, may_wait: Bool) -> Lookup {
+  claim result.can_grow == (may_wait and @extends_without(input, ignored))
   claim if result.best is some(index) { @is_winner(index, input) } else { not @matches(input) }
 
   // The trie only finds steps that equal their chords, so each open binding is tried as well.
-  var found = @trie.look_up(input)
+  reached = @trie.look_up(input)
+  var found = Lookup {
+    best: reached.best,
+    can_grow: may_wait and reached.longer.any(index => not @is_disabled(index, ignored)),
+  }
+
   prove every binding in @bindings {
     if binding.is_exact() {
       binding.matches(input) == binding.steps.is_prefix_of(input)
@@ -108,9 +135,9 @@ fn Mode.look_up(self, input: [Chord<S>]) -> Lookup {
   }
 
   for tried, index in @open_bindings {
-    invariant if found.can_grow { @extends(input) }
-    invariant found.can_grow or every at, binding in @bindings {
-      if @is_tried(at, tried) { not binding.extends(input) }
+    invariant if found.can_grow { may_wait and @extends_without(input, ignored) }
+    invariant found.can_grow or not may_wait or every at, binding in @bindings {
+      if @is_tried(at, tried) { not binding.extends(input) or binding.lists_any(ignored) }
     }
 
     invariant if found.best is some(best) {
@@ -125,7 +152,8 @@ fn Mode.look_up(self, input: [Chord<S>]) -> Lookup {
 
     steps = @bindings[index].steps
     if steps.size > input.size {
-      found.can_grow = found.can_grow or steps_accept(steps, input)
+      found.can_grow = found.can_grow
+        or (may_wait and steps_accept(steps, input) and not @is_disabled(index, ignored))
     } else if steps_accept(steps, input) {
       if found.best is some(best) and not @prefers(index, best) { continue }
       found.best = index
@@ -150,6 +178,11 @@ pub spec fn Mode.matches(self, input: [Chord<S>]) -> Bool {
 // Whether the input is the start of a longer binding of this mode.
 pub spec fn Mode.extends(self, input: [Chord<S>]) -> Bool {
   any binding in @bindings { binding.extends(input) }
+}
+
+// The same, leaving out the bindings that these symbols disable.
+spec fn Mode.extends_without(self, input: [Chord<S>], ignored: Set<S>) -> Bool {
+  any binding in @bindings { binding.extends(input) and not binding.lists_any(ignored) }
 }
 
 pub spec fn Mode.is_longest_match(self, index: Int, input: [Chord<S>]) -> Bool {

@@ -71,7 +71,7 @@ fn shadow_at<S: Symbol, C: Copy + Owned>(modes: [Mode<S, C>], place: Place) -> S
   }
 
   steps = modes[place.layer].bindings[place.index].steps
-  :fire(winner) = decide(modes, steps, may_wait: false) else return none
+  :fire(winner) = decide(modes, steps, ignored: Set(), may_wait: false) else return none
   if winner.layer == place.layer { return none }
   Shadow { hidden: binding_at(modes, place), hidden_by: binding_at(modes, winner) }
 }
@@ -93,8 +93,8 @@ pub fn Dispatcher.disabled_bindings(self) -> List<LayeredBinding<S, C>> {
 
   var report = List<LayeredBinding<S, C>>()
   for layer, mode in @modes {
-    for index, binding in mode.bindings {
-      if binding.steps.any(step => step.symbols.any(symbol => @ignored.has(symbol))) {
+    for index in 0..mode.bindings.size {
+      if mode.is_disabled(index, @ignored) {
         report.push(binding_at(@modes, Place { layer, index }))
       }
     }

@@ -19,23 +19,28 @@ type Trie<S: Symbol> { nodes: List<Node<S>> }
     }
   }
 
-// `binding` is the position in the mode of the binding that ends here, and `path` is the chords
-// that lead here from the root.
+// `binding` is the position in the mode of the binding that ends here, and `longer` has those of
+// the bindings that go on from here. `path` is the chords that lead here from the root.
 type Node<S: Symbol> {
   children: Map<Chord<S>, Size> = Map(),
   binding: Size? = none,
+  longer: List<Size> = [],
   path: ProofOnly<List<Chord<S>>>,
 }
 
-// What a mode makes of some input. `best` is the winner among its bindings that match a start of
-// the input, and `can_grow` says whether it has a longer binding whose start matches all of the
-// input.
-type Lookup { best: Size?, can_grow: Bool }
+// The longest binding whose steps equal a start of some input, and the longer ones whose first
+// steps equal all of it.
+type Reached { best: Size?, longer: [Size] }
 
 fn Trie.new() -> Trie<S> { Trie { nodes: [Node { path: proof_only([]) }] } }
 
 fn Trie.add(edit self, steps: [Chord<S>], binding: Size) {
-  node = @node_for(steps)
+  var node: Size = 0
+  for step in steps {
+    @nodes[node].longer.push(binding)
+    node = @child(node, step)
+  }
+
   @nodes[node].binding = binding
 }
 
@@ -53,17 +58,6 @@ fn Trie.child(edit self, parent: Size, chord: Chord<S>) -> Size {
   child
 }
 
-// Returns the node for a sequence, which is added if it's new.
-fn Trie.node_for(edit self, steps: [Chord<S>]) -> Size {
-  claim result < @nodes.size and @nodes[result].path == steps
-  claim @grew_toward(old self, steps)
-
-  var node: Size = 0
-  for step in steps { node = @child(node, step) }
-
-  node
-}
-
 fn Trie.has(self, steps: [Chord<S>]) -> Bool {
   claim result == any node in @nodes { node.path == steps and node.binding is not none }
 
@@ -77,12 +71,7 @@ fn Trie.has(self, steps: [Chord<S>]) -> Bool {
   @nodes[node].binding is not none
 }
 
-// Finds only the bindings whose steps equal the input's chords, of which the longest is the best.
-fn Trie.look_up(self, input: [Chord<S>]) -> Lookup {
-  claim result.can_grow == any node in @nodes {
-    input.size < node.path.size and input.is_prefix_of(node.path)
-  }
-
+fn Trie.look_up(self, input: [Chord<S>]) -> Reached {
   claim @is_last_binding_on(input, result.best)
 
   var node: Size = 0, longest = @nodes[0].binding
@@ -90,11 +79,16 @@ fn Trie.look_up(self, input: [Chord<S>]) -> Lookup {
     invariant node < @nodes.size and @nodes[node].path == input[..at]
     invariant @is_last_binding_on(input[..at], longest)
 
-    node = @nodes[node].children.get(chord) else return Lookup { best: longest, can_grow: false }
+    node = @nodes[node].children.get(chord) else return Reached { best: longest, longer: [] }
     longest = @nodes[node].binding else longest
   }
 
-  Lookup { best: longest, can_grow: not @nodes[node].children.is_empty() }
+  Reached { best: longest, longer: @nodes[node].longer }
+}
+
+// Whether the steps pass through this node, and go on.
+spec fn Node.leads_to(self, steps: [Chord<S>]) -> Bool {
+  @path.size < steps.size and @path.is_prefix_of(steps)
 }
 
 // The only change since `before` is new nodes, with no bindings, on the way to `steps`.

@@ -274,12 +274,14 @@ fn compare_session(ignored: Int) {
   }
 }
 
+// `off` ignores nothing, so it would rightly wait for a binding that lists a lock. It has none.
 test "the same commands fire at the same times with the locks on or off" (_seed: Int) {
   plan = random_plan()
   locks = 4 | spare
+  enabled = plan.without_disabled(locks)
   var on = Dispatcher(modes_of(plan.stack(0)), 3s, 5s, ignored: symbols_of(locks))
-  var off = Dispatcher(modes_of(plan.stack(0)), 3s, 5s)
-  var with_locks = Recorder { plan, ignored: locks }, plain = Recorder { plan }, now = 0s
+  var off = Dispatcher(modes_of(enabled.stack(0)), 3s, 5s)
+  var with_locks = Recorder { plan, ignored: locks }, plain = Recorder { plan: enabled }, now = 0s
   for _ in 0..50 {
     for typed in random_input(plan.stack(plain.turn)) {
       now += sim.one_of([0s, 0s, 0s, 1s, 3s, 5s])
