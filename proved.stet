@@ -329,12 +329,15 @@ proof fn later_input_is_irrelevant(
   require start.is_prefix_of(input),
     not can_continue_without(modes, start, ignored),
     is_next_output(modes, start, output)
+  require every chord in input {
+    every symbol in chord.symbols { not ignored.has(symbol) }
+  }
 
   claim is_next_output(modes, input, output)
 
   prove every layer, mode in modes {
     every binding in mode.bindings {
-      if binding.extends(start) { is_hidden(modes, layer, start) }
+      if binding.extends(start) and binding.matches(input) { is_hidden(modes, layer, start) }
     }
   } by {
     longer_match_is_hidden(modes, ignored, start, layer, binding)
@@ -366,6 +369,11 @@ proof fn longer_match_is_hidden(
   longer: Binding<Int, Int>,
 ) {
   require not can_continue_without(modes, start, ignored), longer.extends(start)
+  require not longer.lists_any(ignored)
+  require every chord in start {
+    every symbol in chord.symbols { not ignored.has(symbol) }
+  }
+
   require 0 <= layer < modes.size, modes[layer].bindings.has(longer)
   decreases modes.size - layer
 

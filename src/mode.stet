@@ -107,8 +107,17 @@ pub fn Mode.bind_steps(edit self, take steps: List<Chord<S>>, take command: C) f
   if @trie.has(steps) { fail :already_bound }
   @trie.add(steps, @bindings.size)
   if steps.any(step => step.is_open) { @open_bindings.push(@bindings.size) }
-  for step in steps { @symbols.extend(step.symbols) }
+  add_symbols(edit @symbols, steps)
   @bindings.push(Binding { steps, command })
+}
+
+fn add_symbols<S: Symbol>(edit symbols: Set<S>, steps: [Chord<S>]) {
+  claim every symbol in old symbols { symbols.has(symbol) }
+  claim every step in steps {
+    every symbol in step.symbols { symbols.has(symbol) }
+  }
+
+  for step in steps { symbols.extend(step.symbols) }
 }
 
 // What a mode makes of some input. `best` is the winner among its bindings that match a start of

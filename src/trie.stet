@@ -35,12 +35,7 @@ type Reached { best: Size?, longer: [Size] }
 fn Trie.new() -> Trie<S> { Trie { nodes: [Node { path: proof_only([]) }] } }
 
 fn Trie.add(edit self, steps: [Chord<S>], binding: Size) {
-  var node: Size = 0
-  for step in steps {
-    @nodes[node].longer.push(binding)
-    node = @child(node, step)
-  }
-
+  node = @node_for(steps, binding)
   @nodes[node].binding = binding
 }
 
@@ -50,12 +45,33 @@ fn Trie.child(edit self, parent: Size, chord: Chord<S>) -> Size {
 
   claim result < @nodes.size and @nodes[result].path == (old @nodes)[parent].path + [chord]
   claim @grew_toward(old self, @nodes[result].path)
+  claim every at, node in @nodes { node.longer == (old self).longer_at(at) }
 
   if @nodes[parent].children.get(chord) is some(existing) { return existing }
   child = @nodes.size
   @nodes.push(Node { path: proof_only(@nodes[parent].path + [chord]) })
   @nodes[parent].children[chord] = child
   child
+}
+
+// Returns the node for a binding's steps, which is added if it's new, and lists the binding in each
+// node on the way there.
+fn Trie.node_for(edit self, steps: [Chord<S>], binding: Size) -> Size {
+  claim result < @nodes.size and @nodes[result].path == steps
+  claim @grew_toward(old self, steps)
+  claim @listed_along(old self, steps, binding)
+
+  var node: Size = 0
+  for at, step in steps {
+    invariant node < @nodes.size and @nodes[node].path == steps[..at]
+    invariant @grew_toward(old self, steps[..at])
+    invariant @listed_along(old self, steps[..at], binding)
+
+    @nodes[node].longer.push(binding)
+    node = @child(node, step)
+  }
+
+  node
 }
 
 fn Trie.has(self, steps: [Chord<S>]) -> Bool {
@@ -73,6 +89,12 @@ fn Trie.has(self, steps: [Chord<S>]) -> Bool {
 
 fn Trie.look_up(self, input: [Chord<S>]) -> Reached {
   claim @is_last_binding_on(input, result.best)
+  claim every node in @nodes {
+    if node.path == input { result.longer == node.longer }
+  }
+
+  claim (any node in @nodes { node.path == input and result.longer == node.longer })
+    or (result.longer.is_empty() and every node in @nodes { not input.is_prefix_of(node.path) })
 
   var node: Size = 0, longest = @nodes[0].binding
   for at, chord in input {
@@ -97,9 +119,26 @@ spec fn Trie.grew_toward(self, before: Trie<S>, steps: [Chord<S>]) -> Bool {
     if at < before.nodes.size {
       node.path == before.nodes[at].path and node.binding == before.nodes[at].binding
     } else {
-      node.path.is_prefix_of(steps) and node.binding is none
+      node.path.is_prefix_of(steps)
+        and node.binding is none
+        and every other in before.nodes { not node.path.is_prefix_of(other.path) }
     }
   }
+}
+
+// Since `before`, the binding has been added to `longer` in just the nodes that lead to `steps`.
+spec fn Trie.listed_along(self, before: Trie<S>, steps: [Chord<S>], binding: Size) -> Bool {
+  every at, node in @nodes {
+    if node.leads_to(steps) {
+      node.longer == before.longer_at(at) + [binding]
+    } else {
+      node.longer == before.longer_at(at)
+    }
+  }
+}
+
+spec fn Trie.longer_at(self, at: Int) -> [Size] {
+  if 0 <= at < @nodes.size { @nodes[at].longer } else { [] }
 }
 
 // Whether `binding` is the last one on the way to `input`, or is none and there aren't any.
