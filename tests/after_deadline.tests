@@ -1,0 +1,77 @@
+// What becomes of the input that's left once a deadline has given the first output.
+import chords { Dispatcher, Timeout }
+import ./helpers { Keys, flushed, mode_of, shown, ticked, typed }
+
+// Has g and then Ctrl+X pending, until 600ms.
+fn after_g_and_ctrl_x(half_typed_timeout: Timeout? = 5s) -> Keys {
+  var keys = Dispatcher([mode_of("m", ["g", "^x ^s", "^s", "g ^x h"])], 500ms, half_typed_timeout)
+  expect typed(edit keys, "g", 0ms) == ""
+  expect typed(edit keys, "^x", 100ms) == ""
+  expect keys.deadline() == 600ms
+  keys
+}
+
+test "half-typed input gets its own timeout, after the command before it fires" {
+  var keys = after_g_and_ctrl_x()
+  expect ticked(edit keys, 600ms) == "m(g)"
+  expect "{keys.pending}" == "[^+x]"
+  expect keys.deadline() == 5.1s
+  expect typed(edit keys, "^s", 1s) == "m(^x ^s)"
+}
+
+fn with_no_tick(chord: Str, now: Duration) -> Text {
+  var keys = after_g_and_ctrl_x()
+  typed(edit keys, chord, now)
+}
+
+test with_no_tick {
+  "^s", 1s         => "m(g) m(^x ^s)"
+  "^s", 5.1s - 1us => "m(g) m(^x ^s)"
+  "^s", 5.1s       => "m(g) ^+x m(^s)"
+  "h", 600ms       => "m(g) ^+x h"
+}
+
+test "a flush or a change from outside still resolves everything" {
+  var keys = after_g_and_ctrl_x(), log = List<Text>()
+  expect flushed(edit keys) == "m(g) ^+x"
+  expect keys.pending.is_empty()
+
+  keys = after_g_and_ctrl_x()
+  keys.change_modes((edit _) => {}, (output, edit _) => log.push(shown(output)))
+  expect log == ["m(g)", "^+x"]
+  expect keys.pending.is_empty()
+}
+
+test "with no second timeout, a deadline resolves everything" {
+  var keys = after_g_and_ctrl_x(half_typed_timeout: none)
+  expect ticked(edit keys, 600ms) == "m(g) ^+x"
+  expect keys.pending.is_empty()
+}
+
+test "what a deadline leaves is judged in the modes that the handler leaves" {
+  var keys = after_g_and_ctrl_x(), log = List<Text>()
+  keys.tick(600ms, (output, edit modes) => {
+    log.push(shown(output))
+    if output is :fired("m(g)", _) { modes.push(mode_of("top", ["^x", "^x k"])) }
+  })
+
+  expect log == ["m(g)", "top(^x)"]
+  expect keys.pending.is_empty()
+}
+
+test "a command isn't cut short by a shorter second timeout" {
+  var keys = Dispatcher([mode_of("m", ["a b c", "b", "b d"])], 500ms, 100ms)
+  expect typed(edit keys, "a", 0ms) == ""
+  expect typed(edit keys, "b", 10ms) == ""
+  expect ticked(edit keys, 110ms) == "a"
+  expect "{keys.pending}" == "[b]"
+  expect keys.deadline() == 510ms
+  expect ticked(edit keys, 510ms) == "m(b)"
+}
+
+test "a deadline goes on past input that can't grow, to input that can" {
+  var keys = Dispatcher([mode_of("m", ["g", "g a x h", "x s"])], 500ms, 5s)
+  expect typed(edit keys, "g a x") == ""
+  expect ticked(edit keys, 500ms) == "m(g) a"
+  expect keys.deadline() == 5s
+}
