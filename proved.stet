@@ -69,46 +69,63 @@ fn fed_without_loss(
 }
 
 // A handler that judges each output by the README's rules. It has its own copy of the modes, which
-// only its own changes touch, and of the input that has had no output yet. The wait is over for
-// `closed`, so no later chord may join it. `open` comes after that, and may wait for more.
+// only its own changes touch, and of the input that has had no output yet. `earlier` came before
+// this call, and `time_left` says which timeouts it still has. Only once what's left of it may go
+// on waiting does that join `open`, which starts with the call's own chord, if there is one.
 pub data Referee {
   modes: Modes,
   ignored: Set<Int>,
-  closed: List<Chord<Int>>,
-  open: List<Chord<Int>>,
+  fed_at: Duration,
+  time_left: TimeLeft,
+  earlier: ProofOnly<List<Chord<Int>>>,
+  open: ProofOnly<List<Chord<Int>>>,
   changes: List<Modes?>,
   approves: ProofOnly<Bool>,
 }
 
+pub data TimeLeft { if_bound: Bool, if_half_typed: Bool }
+
 fn Referee.handle(edit self, output: Output<Int, Int>, edit modes: Modes) {
-  may_wait = @closed.is_empty()
-  edit input = if may_wait { @open } else { @closed }
+  spec is_open = @is_done_with_earlier()
+  spec input = if is_open { @earlier + @open } else { @earlier }
+  spec rest = input[min(output.chords().size, input.size)..]
+
   @approves = proof_only(
     @approves
       and identical(modes, @modes)
       and output.chords().is_prefix_of(input)
       and is_next_output(@modes, stripped(input, @ignored), output.without(@ignored))
-      and not (may_wait and can_continue_without(@modes, stripped(input, @ignored), @ignored))
+      and not (is_open and can_continue_without(@modes, stripped(input, @ignored), @ignored))
   )
 
-  used = if output is :fired(_, consumed) { consumed.size } else { 1 }
-  input.remove_range(0, min(used, input.size))
+  @earlier = proof_only(if is_open { [] } else { rest })
+  @open = proof_only(if is_open { rest } else { @open })
   if @changes.pop() is some(some(others)) { modes = others }
   @modes = modes
 }
 
-// Whether the referee has found no fault, and has the dispatcher's modes, ignored symbols and
-// input.
+// Whether the earlier input is used up, or could still grow and has time left of its own.
+pub spec fn Referee.is_done_with_earlier(self) -> Bool {
+  seen = stripped(@earlier, @ignored)
+  is_bound = any mode in @modes { mode.matches(seen) }
+  has_time = if is_bound { @time_left.if_bound } else { @time_left.if_half_typed }
+  @earlier.is_empty() or (has_time and can_continue_without(@modes, seen, @ignored))
+}
+
+// Whether the referee has found no fault, and has the dispatcher's modes, ignored symbols, input
+// and time of the latest chord.
 pub spec fn Referee.agrees_with(self, keys: Dispatcher<Int, Int>) -> Bool {
   @approves
     and identical(@modes, keys.modes)
     and identical(@ignored, keys.ignored)
-    and @closed.is_empty()
-    and @open == keys.pending
+    and @is_done_with_earlier()
+    and @earlier + @open == keys.pending
+    and (keys.pending.is_empty() or @fed_at == keys.fed_at())
 }
 
 // Every call keeps the two in agreement. So in any series of calls, each output is the right one
 // for the modes that were last set, and nothing but the caller's own changes touches the modes.
+// No input is cut short, or outstays its own timeout.
 pub fn outputs_follow_the_rules(
   edit keys: Dispatcher<Int, Int>,
   call: Call,
@@ -119,8 +136,7 @@ pub fn outputs_follow_the_rules(
   claim referee.agrees_with(keys)
 
   match call {
-    :feed(symbols, now) if is_due(keys, now) => fed_late(edit keys, symbols, now, edit referee)
-    :feed(symbols, now) => fed_in_time(edit keys, symbols, now, edit referee)
+    :feed(symbols, now) => fed(edit keys, symbols, now, edit referee)
     :tick(now) => ticked(edit keys, now, edit referee)
     :flush => flushed(edit keys, edit referee)
     :change_modes(change) => {
@@ -131,42 +147,36 @@ pub fn outputs_follow_the_rules(
   }
 }
 
-fn is_due(keys: Dispatcher<Int, Int>, now: Duration) -> Bool {
-  keys.deadline() is some(deadline) and now >= deadline
+fn Referee.begin_call(edit self, time_left: TimeLeft) {
+  @time_left = time_left
+  @earlier = proof_only(@earlier + @open)
+  @open = proof_only([])
 }
 
-fn Referee.end_wait(edit self) { @closed = replace(edit @open, []) }
+fn Referee.time_left_at(self, now: Duration, keys: Dispatcher<Int, Int>) -> TimeLeft {
+  TimeLeft {
+    if_bound: now < @fed_at + keys.timeout,
+    if_half_typed: now < @fed_at + keys.half_typed_timeout,
+  }
+}
+
+const no_time = TimeLeft { if_bound: false, if_half_typed: false }
 
 // Each kind of call is proved by itself. These spell out `agrees_with` a line at a time, since the
 // prover takes the invariants of `resolve`'s loop from them, and no closure can name what's
 // pending.
-fn fed_in_time(
-  edit keys: Dispatcher<Int, Int>,
-  symbols: [Int],
-  now: Duration,
-  edit referee: Referee,
-) {
-  proved require referee.agrees_with(keys) and not is_due(keys, now)
+fn fed(edit keys: Dispatcher<Int, Int>, symbols: [Int], now: Duration, edit referee: Referee) {
+  proved require referee.agrees_with(keys)
 
   claim identical(referee.modes, keys.modes)
-  claim referee.open == keys.pending
-  claim referee.closed.is_empty()
+  claim referee.earlier + referee.open == keys.pending
+  claim referee.is_done_with_earlier()
   claim referee.approves
 
-  referee.open.push(Chord(symbols))
-  keys.feed(symbols, now, (output, edit modes) => referee.handle(output, edit modes))
-}
-
-fn fed_late(edit keys: Dispatcher<Int, Int>, symbols: [Int], now: Duration, edit referee: Referee) {
-  proved require referee.agrees_with(keys) and is_due(keys, now)
-
-  claim identical(referee.modes, keys.modes)
-  claim referee.closed + referee.open == keys.pending
-  claim referee.closed.is_empty()
-  claim referee.approves
-
-  referee.end_wait()
-  referee.open.push(Chord(symbols))
+  referee.begin_call(referee.time_left_at(now, keys))
+  referee.fed_at = now
+  chord = Chord(symbols)
+  referee.open = proof_only([chord])
   keys.feed(symbols, now, (output, edit modes) => referee.handle(output, edit modes))
 }
 
@@ -174,11 +184,12 @@ fn ticked(edit keys: Dispatcher<Int, Int>, now: Duration, edit referee: Referee)
   proved require referee.agrees_with(keys)
 
   claim identical(referee.modes, keys.modes)
-  claim referee.closed + referee.open == keys.pending
-  claim referee.closed.is_empty()
+  claim referee.earlier == keys.pending
+  claim referee.open.is_empty()
+  claim referee.is_done_with_earlier()
   claim referee.approves
 
-  if is_due(keys, now) { referee.end_wait() }
+  referee.begin_call(referee.time_left_at(now, keys))
   keys.tick(now, (output, edit modes) => referee.handle(output, edit modes))
 }
 
@@ -186,11 +197,11 @@ fn flushed(edit keys: Dispatcher<Int, Int>, edit referee: Referee) {
   proved require referee.agrees_with(keys)
 
   claim identical(referee.modes, keys.modes)
-  claim referee.closed == keys.pending
+  claim referee.earlier == keys.pending
   claim referee.open.is_empty()
   claim referee.approves
 
-  referee.end_wait()
+  referee.begin_call(no_time)
   keys.flush((output, edit modes) => referee.handle(output, edit modes))
 }
 
@@ -208,11 +219,11 @@ fn changed_modes(
   claim given.size == 1 and identical(given[0], referee.modes)
   claim identical(keys.modes, change.modes)
   claim fails == change.is_failing
-  claim referee.closed == keys.pending
+  claim referee.earlier == keys.pending
   claim referee.open.is_empty()
   claim referee.approves
 
-  referee.end_wait()
+  referee.begin_call(no_time)
   keys.change_modes(
     (edit modes) => {
       given.push(modes)

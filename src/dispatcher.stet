@@ -71,10 +71,11 @@ pub fn Dispatcher.feed(
   handle: fn(Output<S, C>, edit List<Mode<S, C>>),
 ) {
   claim @pending.is_empty() or @deadline() == now + @timeout_for_pending()
+  claim @fed_at() == now
 
-  // A chord that comes late never continues the input before it.
+  // A chord that comes late never continues all of the input before it.
   claim if (old self).deadline() is some(deadline) and now >= deadline {
-    @pending.is_empty() or @pending == [Chord(symbols)]
+    @pending.size <= old @pending.size
   }
 
   @tick(now, handle)
@@ -106,9 +107,14 @@ fn Dispatcher.current_timeout(self) -> Timeout {
 // Flushes if the deadline has come, and otherwise does nothing.
 pub fn Dispatcher.tick(edit self, now: Duration, handle: fn(Output<S, C>, edit List<Mode<S, C>>)) {
   claim if (old self).deadline() is some(deadline) and now >= deadline {
-    @pending.is_empty()
+    @pending.size < old @pending.size
   } else {
     identical(self, old self)
+  }
+
+  // What's left still has time, which still runs from the latest chord.
+  claim if @deadline() is some(deadline) {
+    now < deadline and deadline == old @fed_at() + @timeout_for_pending()
   }
 
   if @deadline() is some(deadline) and now >= deadline { @flush(handle) }
@@ -184,6 +190,9 @@ fn next_output<S: Symbol, C: Copy + Owned>(
     :hand_back => :unused(pending.remove(0))
   }
 }
+
+// The time that was given with the latest chord.
+pub spec fn Dispatcher.fed_at(self) -> Duration { @last_fed_at }
 
 // How long after the latest chord the pending input times out.
 pub spec fn Dispatcher.timeout_for_pending(self) -> Duration {

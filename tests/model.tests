@@ -127,9 +127,11 @@ fn Model.stack(self) -> Stack { @plan.stack(@turn) }
 // The pending input as it's matched.
 fn Model.input(self) -> List<Int> { @pending.map(bits => bits & ~@ignored) }
 
-fn Model.resolve(edit self, may_wait: Bool) {
+// A flush has no time, and leaves nothing waiting.
+fn Model.resolve(edit self, time: Duration?) {
   while not @pending.is_empty() {
-    if may_wait and could_grow(@stack(), @input(), @ignored) { return }
+    is_in_time = time is some(now) and now - @fed_at < @current_timeout()
+    if is_in_time and could_grow(@stack(), @input(), @ignored) { return }
 
     result: Result = match winner(@stack(), steps => is_match(steps, @input())) {
       some(command) => (command, @pending[..command.1.size])
@@ -147,15 +149,15 @@ fn Model.current_timeout(self) -> Duration {
   if is_half_typed and @half_typed_timeout is some(second) { second } else { @timeout }
 }
 
-fn Model.tick(edit self, now: Duration) {
-  if now - @fed_at >= @current_timeout() { @resolve(may_wait: false) }
-}
+fn Model.tick(edit self, now: Duration) { @resolve(now) }
+
+fn Model.flush(edit self) { @resolve(none) }
 
 fn Model.feed(edit self, bits: Int, now: Duration) {
   @tick(now)
   @pending.push(bits)
   @fed_at = now
-  @resolve(may_wait: true)
+  @resolve(now)
 }
 
 // Few chords, so that bindings often overlap.
@@ -238,7 +240,7 @@ fn compare_session(ignored: Int) {
     match Sim.below(12) {
       0 => {
         keys.flush((output, edit modes) => real.handle(output, edit modes))
-        model.resolve(may_wait: false)
+        model.flush()
       }
       1 => {
         turn = Sim.below(plan.stacks.size)
@@ -247,7 +249,7 @@ fn compare_session(ignored: Int) {
           (output, edit modes) => real.handle(output, edit modes),
         )
         real.turn = turn
-        model.resolve(may_wait: false)
+        model.flush()
         model.turn = turn
       }
       2 | 3 => {
@@ -351,6 +353,60 @@ test "a disabled binding makes no difference to any output, pending input or dea
     whole.tick(now)
     pruned.tick(now)
     expect_alike(whole, pruned)
+  }
+}
+
+// Whether a new dispatcher like this one, given just this input at 0s, would still be waiting.
+fn would_wait(
+  keys: Dispatcher<Int, Command>,
+  modes: List<Mode<Int, Command>>,
+  input: [Chord<Int>],
+  now: Duration,
+) -> Bool {
+  var fresh = Dispatcher(modes, keys.timeout, keys.half_typed_timeout, keys.ignored.keys())
+  for chord in input {
+    fresh.feed(chord.symbols, 0s, (_, edit _) => {})
+  }
+
+  fresh.pending == input and fresh.deadline() is some(deadline) and now < deadline
+}
+
+test "a tick treats each part of the input as if nothing had come before it" (_seed: Int) {
+  var session = Session(random_plan(), sim.one_of([1s, 5s]), ignored: 0)
+  for _ in 0..50 {
+    for bits in random_input(session.stack()) { session.feed(bits, 0s) }
+
+    now = sim.one_of([1s, 3s, 5s])
+    before = session.keys
+    var left = copy before.pending
+    session.keys.tick(now, (output, edit modes) => {
+      expect not would_wait(before, modes, left, now)
+      left.remove_range(0, result_of(output, 0).1.size)
+      session.recorder.handle(output, edit modes)
+    })
+
+    expect left.is_empty() or would_wait(before, session.keys.modes, left, now)
+  }
+}
+
+test "a late or missed tick only delays outputs" (_seed: Int) {
+  var prompt = Session(random_plan(), sim.one_of([1s, 3s, 5s]), sim.one_of([0, 4 | spare]))
+  var slack = copy prompt, now = 0s
+  for _ in 0..50 {
+    for bits in random_input(prompt.stack()) {
+      prompt.feed(bits, now)
+      slack.feed(bits, now)
+      expect_alike(prompt, slack)
+    }
+
+    for _ in 0..Sim.below(7) {
+      now += 1s
+      prompt.tick(now)
+      if Sim.below(4) == 0 {
+        slack.tick(now)
+        expect_alike(prompt, slack)
+      }
+    }
   }
 }
 
