@@ -17,8 +17,8 @@ None.
    one that's only hidden fires what it blames. An ignored symbol isn't spare.
 6. Only the caller changes the modes. The stack is just what it was last given or left as, and each
    output goes by that stack, whatever kind of output the change followed.
-7. Each timeout is the one that was given, however short, and a late chord never joins earlier
-   input.
+7. Each timeout is the one that was given, however short, and a chord never joins input whose own
+   timeout has run out. After a tick or a chord, no such input is pending.
 8. Input that a binding matches, or matches a start of, never waits more than the ordinary timeout
    after the latest chord.
 9. All other pending input is half typed. It waits for just the second timeout after the latest
@@ -37,6 +37,9 @@ None.
     modes. Their order and repeats don't matter, and with none, each chord is matched whole.
 16. A disabled binding makes no difference to any output, pending input or deadline, however its
     mode was stacked.
+17. No input is cut short by another's timeout. A deadline gives the first output, and what's left
+    is judged afresh, in the modes as they then are and by its own timeout from the latest chord.
+18. While time runs forward, a late or missed tick only delays outputs, and never changes them.
 
 ## Other rules
 - Input that came after a command that changed the modes gets the new modes. Input that came before

@@ -114,7 +114,7 @@ fn main() {
 | `mode.bind_steps(steps, command)` | The same, where each step is a `Chord(symbols)` or a `Chord.open(symbols)`. Steps are only already bound if they're open in the same places. |
 | `Dispatcher(modes, timeout, half_typed_timeout, ignored)` | Takes a list of modes, with the top layer last, two timeouts above zero, and the symbols to ignore. Left out, the second timeout equals the first, and nothing is ignored. |
 | `feed(symbols, now, handle)` | Takes one chord. It first resolves any input that has timed out. |
-| `tick(now, handle)` | Flushes if the deadline has come. Call it each frame, or set a timer for `deadline()` after each call. |
+| `tick(now, handle)` | Resolves any input that has timed out. Call it each frame, or set a timer for `deadline()` after each call. |
 | `flush(handle)` | Resolves all of the pending input, as if no more will come. |
 | `change_modes(change, handle)` | Flushes in the old modes, and then lets `change` edit the list of modes. |
 | `pending`, `modes`, `ignored`, `deadline()` | The chords that are waiting, the stack, the set of ignored symbols, and when the wait ends. |
@@ -156,6 +156,11 @@ before you restart that clock, as for a new round, or pending input will wait fo
   2. Then the stricter wins, going by the first step at which either is stricter. An exact step is
      stricter than any open one, and an open step is stricter than one that lists fewer symbols.
   3. Then the one that was bound first wins.
+- **What a deadline leaves is judged afresh,** in the modes as they now are. It stays pending if a
+  longer binding could still fire on it, and its own timeout, from the latest chord, hasn't run out.
+  Otherwise it gives the next output, and so on. So with `g`, `g ctrl+x h` and `ctrl+x ctrl+s` bound,
+  g and Ctrl+X fire `g` after 500 ms, and Ctrl+X still gets its 5 s. A tick may therefore leave a new
+  deadline. A flush or `change_modes` resolves everything.
 
 Each chord, and each output, costs at most one hash lookup per mode for each pending chord, however
 many all-exact bindings there are. With four modes of 50,000, a million chords took about 0.2 s.
@@ -205,9 +210,10 @@ that's printed on its own, which is still the text that was typed.
   or `change` last left. `change` is called once, after the flush, and its failure is passed on.
 - The timeouts are the ones that you gave. The deadline is the second timeout after the latest chord
   if the pending input is half typed, and the first otherwise, however the handler changed the
-  modes. A chord that comes at or after the deadline never joins the input before it.
-- A flush leaves nothing pending, and nor does a tick at or after the deadline. An earlier tick
-  changes nothing.
+  modes.
+- A tick or a chord at or after the deadline first gives the next output. It goes on until nothing
+  is left, or what's left could still grow and is within its own timeout, and no further. A chord
+  only joins what's left then. An earlier tick changes nothing, and a flush leaves nothing pending.
 - Pending input is always shorter than the longest binding in the stack. While a longer binding
   could still fire, only the deadline, a flush or `change_modes` ends the wait.
 - Input only stays pending while a longer binding could still fire, whatever is ignored. So it never

@@ -81,7 +81,7 @@ pub fn Dispatcher.feed(
   @tick(now, handle)
   @last_fed_at = now
   @pending.push(Chord(symbols))
-  resolve(edit @modes, edit @pending, @ignored, may_wait: true, handle)
+  resolve(edit @modes, edit @pending, @ignored, MayWait.either_way(true), handle)
 }
 
 // When the pending input times out, or none if there isn't any. Call `tick` then. Any chord may
@@ -97,14 +97,16 @@ fn Dispatcher.current_timeout(self) -> Timeout {
 
   // Every feed and tick comes here, so skip the lookup where it would make no difference.
   if @half_typed_timeout == @timeout { return @timeout }
-  if decide_ignoring(@modes, @pending, @ignored, may_wait: false) is :hand_back {
-    @half_typed_timeout
-  } else {
-    @timeout
-  }
+  if is_half_typed(@modes, @pending, @ignored) { @half_typed_timeout } else { @timeout }
 }
 
-// Flushes if the deadline has come, and otherwise does nothing.
+fn Dispatcher.is_within(self, timeout: Timeout, now: Duration) -> Bool {
+  now < @last_fed_at + timeout
+}
+
+// Gives the next output if the deadline has come, and otherwise does nothing. What's left is judged
+// afresh, and stays pending if a longer binding could still fire and its own timeout hasn't run
+// out.
 pub fn Dispatcher.tick(edit self, now: Duration, handle: fn(Output<S, C>, edit List<Mode<S, C>>)) {
   claim if (old self).deadline() is some(deadline) and now >= deadline {
     @pending.size < old @pending.size
@@ -117,14 +119,20 @@ pub fn Dispatcher.tick(edit self, now: Duration, handle: fn(Output<S, C>, edit L
     now < deadline and deadline == old @fed_at() + @timeout_for_pending()
   }
 
-  if @deadline() is some(deadline) and now >= deadline { @flush(handle) }
+  if @pending.is_empty() or @is_within(@current_timeout(), now) { return }
+  may_wait = MayWait {
+    if_bound: @is_within(@timeout, now),
+    if_half_typed: @is_within(@half_typed_timeout, now),
+  }
+
+  resolve(edit @modes, edit @pending, @ignored, may_wait, handle)
 }
 
 // Resolves all of the pending input now, as if no more will come.
 pub fn Dispatcher.flush(edit self, handle: fn(Output<S, C>, edit List<Mode<S, C>>)) {
   claim @pending.is_empty()
 
-  resolve(edit @modes, edit @pending, @ignored, may_wait: false, handle)
+  resolve(edit @modes, edit @pending, @ignored, MayWait.either_way(false), handle)
 }
 
 // Changes the modes from outside a handler, as when a dialog opens. It flushes first, since what's
@@ -140,20 +148,51 @@ pub fn Dispatcher.change_modes<S: Symbol, C: Copy + Owned, E>(
   change(edit @modes)
 }
 
+// Whether input has time to wait for more, which goes by which of the two timeouts it has.
+type MayWait { if_bound: Bool, if_half_typed: Bool }
+
+fn MayWait.either_way(may_wait: Bool) -> MayWait {
+  MayWait { if_bound: may_wait, if_half_typed: may_wait }
+}
+
+fn MayWait.allows<S: Symbol, C: Copy + Owned>(
+  self,
+  modes: [Mode<S, C>],
+  pending: [Chord<S>],
+  ignored: Set<S>,
+) -> Bool {
+  // Every output comes here, so skip the lookup where it would make no difference.
+  if @if_bound == @if_half_typed { return @if_bound }
+  if is_half_typed(modes, pending, ignored) { @if_half_typed } else { @if_bound }
+}
+
+fn is_half_typed<S: Symbol, C: Copy + Owned>(
+  modes: [Mode<S, C>],
+  pending: [Chord<S>],
+  ignored: Set<S>,
+) -> Bool {
+  claim result == every mode in modes { not mode.matches(stripped(pending, ignored)) }
+
+  decide_ignoring(modes, pending, ignored, may_wait: false) is :hand_back
+}
+
 // Delivers outputs until the pending input is used up or has to wait.
 fn resolve<S: Symbol, C: Copy + Owned>(
   edit modes: List<Mode<S, C>>,
   edit pending: List<Chord<S>>,
   ignored: Set<S>,
-  may_wait: Bool,
+  may_wait: MayWait,
   handle: fn(Output<S, C>, edit List<Mode<S, C>>),
 ) {
   claim pending.is_empty()
-    or (may_wait and can_continue_without(modes, stripped(pending, ignored), ignored))
+    or (may_wait.allows(modes, pending, ignored)
+      and can_continue_without(modes, stripped(pending, ignored), ignored))
 
-  while next_output(modes, edit pending, ignored, may_wait) is some(output) {
+  loop {
     decreases pending.size
 
+    has_time = may_wait.allows(modes, pending, ignored)
+    output = next_output(modes, edit pending, ignored, may_wait: has_time) else return
     handle(output, edit modes)
   }
 }

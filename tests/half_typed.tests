@@ -83,7 +83,7 @@ test "the timeout goes by the modes that a handler leaves" {
   expect keys.deadline() == 600ms
 }
 
-test "a binding in the middle of half-typed input waits with it, and one deadline ends it all" {
+test "a binding in the middle of half-typed input waits with it, and times out with it" {
   var keys = keys_with(["a b c d", "b", "c c"])
   expect typed(edit keys, "a b c") == ""
   expect ticked(edit keys, 5s - 1us) == ""
