@@ -153,6 +153,11 @@ fn Referee.begin_call(edit self, time_left: TimeLeft) {
   @open = proof_only([])
 }
 
+fn Referee.add(edit self, chord: Chord<Int>, now: Duration) {
+  @open = proof_only([chord])
+  @fed_at = now
+}
+
 fn Referee.time_left_at(self, now: Duration, keys: Dispatcher<Int, Int>) -> TimeLeft {
   TimeLeft {
     if_bound: now < @fed_at + keys.timeout,
@@ -168,16 +173,42 @@ const no_time = TimeLeft { if_bound: false, if_half_typed: false }
 fn fed(edit keys: Dispatcher<Int, Int>, symbols: [Int], now: Duration, edit referee: Referee) {
   proved require referee.agrees_with(keys)
 
+  claim same as fed_in_two_steps
+
+  chord = Chord(symbols)
+  referee.begin_call(referee.time_left_at(now, keys))
+  referee.add(chord, now)
+  keys.feed(symbols, now, (output, edit modes) => referee.handle(output, edit modes))
+}
+
+// `feed` runs that loop twice. The steps between its two halves are the first run's invariants.
+fn fed_in_two_steps(
+  edit keys: Dispatcher<Int, Int>,
+  symbols: [Int],
+  now: Duration,
+  edit referee: Referee,
+) {
+  proved require referee.agrees_with(keys)
+
   claim identical(referee.modes, keys.modes)
   claim referee.earlier + referee.open == keys.pending
   claim referee.is_done_with_earlier()
   claim referee.approves
+  claim identical(referee.ignored, keys.ignored) and referee.fed_at == keys.fed_at()
 
-  referee.begin_call(referee.time_left_at(now, keys))
-  referee.fed_at = now
   chord = Chord(symbols)
-  referee.open = proof_only([chord])
-  keys.feed(symbols, now, (output, edit modes) => referee.handle(output, edit modes))
+  referee.begin_call(referee.time_left_at(now, keys))
+  referee.add(chord, now)
+  keys.tick(now, (output, edit modes) => referee.handle(output, edit modes))
+
+  // The chord hasn't joined the earlier input yet, and now may.
+  prove identical(referee.modes, keys.modes)
+  prove referee.earlier == keys.pending
+  prove referee.open == [chord]
+  prove referee.approves
+  prove referee.is_done_with_earlier()
+
+  keys.add_chord(symbols, now, (output, edit modes) => referee.handle(output, edit modes))
 }
 
 fn ticked(edit keys: Dispatcher<Int, Int>, now: Duration, edit referee: Referee) {

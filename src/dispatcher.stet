@@ -79,6 +79,16 @@ pub fn Dispatcher.feed(
   }
 
   @tick(now, handle)
+  @add_chord(symbols, now, handle)
+}
+
+// The rest of `feed`, once nothing that's pending has timed out. proved.stet calls it too.
+internal fn Dispatcher.add_chord(
+  edit self,
+  symbols: [S],
+  now: Duration,
+  handle: fn(Output<S, C>, edit List<Mode<S, C>>),
+) {
   @last_fed_at = now
   @pending.push(Chord(symbols))
   resolve(edit @modes, edit @pending, @ignored, MayWait.either_way(true), handle)
