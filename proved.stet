@@ -158,10 +158,15 @@ fn Referee.add(edit self, chord: Chord<Int>, now: Duration) {
   @fed_at = now
 }
 
+const largest_time = Duration.from_ms(Int.max_value())
+
+// A timeout runs both ways from the latest chord, and no deadline is past the largest time.
 fn Referee.time_left_at(self, now: Duration, keys: Dispatcher<Int, Int>) -> TimeLeft {
+  gap = (now - @fed_at).abs()
+  has_time = now < largest_time
   TimeLeft {
-    if_bound: now < @fed_at + keys.timeout,
-    if_half_typed: now < @fed_at + keys.half_typed_timeout,
+    if_bound: has_time and gap < keys.timeout,
+    if_half_typed: has_time and gap < keys.half_typed_timeout,
   }
 }
 
@@ -280,8 +285,7 @@ fn first_output(take keys: Dispatcher<Int, Int>, input: [List<Int>]) -> Output<I
   }
 
   for at, symbols in input {
-    invariant keys.pending == chords[..at]
-      and (at == 0 or (keys.deadline() is some(deadline) and deadline > 0s))
+    invariant keys.pending == chords[..at] and (at == 0 or keys.fed_at() == 0s)
 
     if first_fed(edit keys, symbols, 0s) is some(output) {
       proof later_input_is_irrelevant(
@@ -303,7 +307,7 @@ fn first_fed(edit keys: Dispatcher<Int, Int>, symbols: [Int], now: Duration) -> 
   spec input = old keys.pending + [Chord(symbols)]
   spec seen = stripped(input, old keys.ignored)
 
-  proved require if keys.deadline() is some(deadline) { now < deadline }
+  proved require not keys.has_timed_out(now)
 
   claim identical(keys.modes, old keys.modes) and keys.timeout == old keys.timeout
   claim if result is some(output) {
@@ -316,6 +320,7 @@ fn first_fed(edit keys: Dispatcher<Int, Int>, symbols: [Int], now: Duration) -> 
 
   claim keys.half_typed_timeout == old keys.half_typed_timeout
   claim keys.pending.is_empty() or keys.deadline() == now + keys.timeout_for_pending()
+  claim keys.fed_at() == now
 
   var first: Output<Int, Int>? = none
   keys.feed(symbols, now, (output, edit _) => if first is none { first = output })

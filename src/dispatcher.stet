@@ -74,9 +74,7 @@ pub fn Dispatcher.feed(
   claim @fed_at() == now
 
   // A chord that comes late never continues all of the input before it.
-  claim if (old self).deadline() is some(deadline) and now >= deadline {
-    @pending.size <= old @pending.size
-  }
+  claim if (old self).has_timed_out(now) { @pending.size <= old @pending.size }
 
   @tick(now, handle)
   @add_chord(symbols, now, handle)
@@ -118,16 +116,15 @@ fn Dispatcher.is_within(self, timeout: Timeout, now: Duration) -> Bool {
 // afresh, and stays pending if a longer binding could still fire and its own timeout hasn't run
 // out.
 pub fn Dispatcher.tick(edit self, now: Duration, handle: fn(Output<S, C>, edit List<Mode<S, C>>)) {
-  claim if (old self).deadline() is some(deadline) and now >= deadline {
+  claim if (old self).has_timed_out(now) {
     @pending.size < old @pending.size
   } else {
     identical(self, old self)
   }
 
   // What's left still has time, which still runs from the latest chord.
-  claim if @deadline() is some(deadline) {
-    now < deadline and deadline == old @fed_at() + @timeout_for_pending()
-  }
+  claim not @has_timed_out(now)
+  claim @pending.is_empty() or @deadline() == old @fed_at() + @timeout_for_pending()
 
   if @pending.is_empty() or @is_within(@current_timeout(), now) { return }
   may_wait = MayWait {
@@ -242,6 +239,13 @@ fn next_output<S: Symbol, C: Copy + Owned>(
 
 // The time that was given with the latest chord.
 pub spec fn Dispatcher.fed_at(self) -> Duration { @last_fed_at }
+
+// Whether there's pending input, and this time is at or after its deadline, or is before the latest
+// chord's by its timeout or more.
+pub spec fn Dispatcher.has_timed_out(self, now: Duration) -> Bool {
+  @deadline() is some(deadline)
+    and (now >= deadline or @fed_at().micros() - now.micros() >= @timeout_for_pending().micros())
+}
 
 // How long after the latest chord the pending input times out.
 pub spec fn Dispatcher.timeout_for_pending(self) -> Duration {

@@ -130,7 +130,7 @@ fn Model.input(self) -> List<Int> { @pending.map(bits => bits & ~@ignored) }
 // A flush has no time, and leaves nothing waiting.
 fn Model.resolve(edit self, time: Duration?) {
   while not @pending.is_empty() {
-    is_in_time = time is some(now) and now - @fed_at < @current_timeout()
+    is_in_time = time is some(now) and (now - @fed_at).abs() < @current_timeout()
     if is_in_time and could_grow(@stack(), @input(), @ignored) { return }
 
     result: Result = match winner(@stack(), steps => is_match(steps, @input())) {
@@ -236,7 +236,7 @@ fn compare_session(ignored: Int) {
   var model = Model { plan, timeout, half_typed_timeout, ignored }
   var fed = List<Int>(), now = 0s
   for _ in 0..100 {
-    now += unit * [0, 0, 0, 1, 1, 2, 3, -1][Sim.below(8)]
+    now += unit * sim.one_of([0, 0, 0, 0, 1, 1, 2, 3, -1, -3, -5])
     match Sim.below(12) {
       0 => {
         keys.flush((output, edit modes) => real.handle(output, edit modes))
@@ -406,6 +406,25 @@ test "a late or missed tick only delays outputs" (_seed: Int) {
         slack.tick(now)
         expect_alike(prompt, slack)
       }
+    }
+  }
+}
+
+test "chords that are both timeouts apart never join, whichever way the clock jumped" (_seed: Int) {
+  var jumped = Session(random_plan(), sim.one_of([1s, 3s, 5s]), ignored: 0)
+  var flushed = copy jumped, now = 0s
+  for _ in 0..50 {
+    now += sim.one_of([5s, -5s, 1000h, -1000h])
+    flushed.keys.flush((output, edit modes) => flushed.recorder.handle(output, edit modes))
+    if Sim.below(2) == 0 {
+      jumped.tick(now)
+      expect_alike(jumped, flushed)
+    }
+
+    for bits in random_input(flushed.stack()) + [random_fed_chord()] {
+      jumped.feed(bits, now)
+      flushed.feed(bits, now)
+      expect_alike(jumped, flushed)
     }
   }
 }
