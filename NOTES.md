@@ -40,16 +40,17 @@ None.
 17. No input is cut short by another's timeout. A deadline gives the first output, and what's left
     is judged afresh, in the modes as they then are and by its own timeout from the latest chord.
 18. While time runs forward, a late or missed tick only delays outputs, and never changes them.
+19. A tick or chord whose time is before the latest chord's, by the pending input's timeout or more,
+    finds that timeout run out, just as at the deadline. A smaller step back ends nothing.
 
 ## Other rules
 - Input that came after a command that changed the modes gets the new modes. Input that came before
   a change from outside, such as a dialog that opens, gets the old ones.
 - Symbols are ordered by the ranks that their type gives them. Two symbols with one rank panic when
   they first meet in a chord, even if one is ignored, and not at the start.
-- Times may go backward or be negative, and that doesn't end the wait. The deadline always follows
-  the time given with the latest chord, so one stray time does no lasting harm. But if a clock
-  restarts with no flush, the next chord can join input from long before.
-- A deadline stops at the largest Duration, about 36,000 years, so a huge timeout means forever.
+- Times may be negative.
+- A deadline stops at the largest Duration, about 36,000 years, so a huge timeout means forever. It
+  only runs out at that time, or after a step back that's at least as long as it is.
 - If a change of modes from outside fails, the flush before it and the edits that it had made stand.
 - A mode blocks those below it wholesale only if it binds the one step `...`.
 - An open step that's printed outside the report also ends in `...`, and its symbols aren't quoted.

@@ -126,8 +126,15 @@ list, as in `(output, edit modes) => if output is :fired(:insert, _) { modes.pus
 Input that followed the command then goes to the new modes, even if it had already arrived. A
 handler can't fail, so catch failures inside it.
 
-A time is a Duration since any start that you like, such as `Clock.monotonic() - start`. Flush
-before you restart that clock, as for a new round, or pending input will wait for its old deadline.
+A time is a Duration since any start that you like, such as `Clock.monotonic() - start`. If a tick or
+a chord has a time that's before the latest chord's, by the pending input's timeout or more, it finds
+that timeout run out, just as at the deadline. So a stray time or a restarted clock seldom joins two
+presses, but there are limits:
+- **A smaller step back goes unnoticed,** and with a huge timeout that's any step back. So still
+  flush before you restart the clock, as for a new round.
+- **The deadline still follows a stray time until the next call.** After a chord that's wrongly
+  stamped 1,000 hours, a timer that's set for `deadline()` is 1,000 hours away. It takes the next
+  tick or chord to end that wait.
 
 ## How input is resolved
 - A chord is a set of symbols. It may be empty, as for a stick at neutral. Deciding which presses
@@ -211,9 +218,10 @@ that's printed on its own, which is still the text that was typed.
 - The timeouts are the ones that you gave. The deadline is the second timeout after the latest chord
   if the pending input is half typed, and the first otherwise, however the handler changed the
   modes.
-- A tick or a chord at or after the deadline first gives the next output. It goes on until nothing
-  is left, or what's left could still grow and is within its own timeout, and no further. A chord
-  only joins what's left then. An earlier tick changes nothing, and a flush leaves nothing pending.
+- A tick or a chord first gives the next output if it's at or after the deadline, or is before the
+  latest chord by the timeout or more. It goes on until nothing is left, or what's left could still
+  grow and is within its own timeout, and no further. A chord only joins what's left then. Any other
+  tick changes nothing, and a flush leaves nothing pending.
 - Pending input is always shorter than the longest binding in the stack. While a longer binding
   could still fire, only the deadline, a flush or `change_modes` ends the wait.
 - Input only stays pending while a longer binding could still fire, whatever is ignored. So it never

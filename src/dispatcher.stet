@@ -93,7 +93,7 @@ internal fn Dispatcher.add_chord(
 }
 
 // When the pending input times out, or none if there isn't any. Call `tick` then. Any chord may
-// move it, either way.
+// move it, either way, and a tick may leave a later one.
 pub fn Dispatcher.deadline(self) -> Duration? {
   claim (result is none) == @pending.is_empty()
 
@@ -108,13 +108,14 @@ fn Dispatcher.current_timeout(self) -> Timeout {
   if is_half_typed(@modes, @pending, @ignored) { @half_typed_timeout } else { @timeout }
 }
 
+// A stray time can't be told from a true one, so a timeout runs both ways from the latest chord.
 fn Dispatcher.is_within(self, timeout: Timeout, now: Duration) -> Bool {
-  now < @last_fed_at + timeout
+  now < @last_fed_at + timeout and @last_fed_at - now < timeout
 }
 
-// Gives the next output if the deadline has come, and otherwise does nothing. What's left is judged
-// afresh, and stays pending if a longer binding could still fire and its own timeout hasn't run
-// out.
+// Gives the next output if the deadline has come, or if `now` is before the latest chord by the
+// pending input's timeout or more. Otherwise it does nothing. What's left is judged afresh, and
+// stays pending if a longer binding could still fire and its own timeout hasn't run out.
 pub fn Dispatcher.tick(edit self, now: Duration, handle: fn(Output<S, C>, edit List<Mode<S, C>>)) {
   claim if (old self).has_timed_out(now) {
     @pending.size < old @pending.size

@@ -44,11 +44,17 @@ test "one timeout resolves all of a half-typed sequence" {
   expect ticked(edit keys, 1s) == "a m(b) c"
 }
 
-test "a time that goes backward times nothing out, and one stray time does no lasting harm" {
+test "after a small step back, the wait runs from the earlier time" {
   var keys = keys_with(["a b c"])
-  expect typed(edit keys, "a", 1000h) == ""
+  expect typed(edit keys, "a", -4.1s) == ""
   expect typed(edit keys, "b", -5s) == ""
   expect ticked(edit keys, -4s) == "a b"
+}
+
+test "a step after a stray time starts afresh" {
+  var keys = keys_with(["a b c"])
+  expect typed(edit keys, "a", 1000h) == ""
+  expect typed(edit keys, "b", -5s) == "a b"
 }
 
 test "a huge timeout doesn't overflow" {
