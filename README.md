@@ -42,6 +42,11 @@ fn main() {
 ```
 demo/editor.stet is a modal editor, and demo/fighter.stet is a game loop.
 
+**In an editor, don't feed a lock or a modifier that's pressed alone,** such as Caps Lock, Num Lock,
+Ctrl or Shift. Feed a chord when any other key goes down, with the modifiers that are held then. Every
+chord takes a step, even if all of its symbols are ignored. So feeding Caps Lock or Ctrl between
+Ctrl+X and Ctrl+S breaks that shortcut, and runs whatever Ctrl+S does by itself.
+
 ## Open steps
 A step is exact, and matches only its own chord, unless you make it open. An open step matches every
 chord that has all of the symbols that it lists, whatever else it has. One that lists none matches
@@ -101,7 +106,7 @@ fn main() {
 - The list lasts as long as the dispatcher, through every change of modes. Its order and repeats
   don't matter.
 - A chord of only ignored symbols still takes one step, and matches as the empty chord does. So
-  feeding Caps Lock by itself breaks `g g`.
+  don't feed Caps Lock when it's pressed by itself, or it will break `g g`.
 - **A binding that lists an ignored symbol is disabled,** whether that step is exact or open. It
   stays in its mode, but it never fires, and input never waits for it. `shadows` goes by the modes
   alone, so ask `keys.disabled_bindings()` as well. If a binding is in both lists, typing it needn't
@@ -125,6 +130,33 @@ fn main() {
 list, as in `(output, edit modes) => if output is :fired(:insert, _) { modes.push(insert_mode) }`.
 Input that followed the command then goes to the new modes, even if it had already arrived. A
 handler can't fail, so catch failures inside it.
+
+**Remove a mode by its name, and not with `pop`.** `change_modes` flushes before it calls `change`, so
+a pending command runs first, and its handler may change the stack. Say that a dialog binds `esc esc`,
+and `esc` to close it. If esc is pending when you close it from outside, the handler has already
+removed it, and a `pop` would take the base mode. Give it a name that no other mode has, and it's safe
+to remove twice:
+
+```stet
+import local/chords { Dispatcher, Mode }
+
+fn close_dialog(edit modes: List<Mode<Text, Text>>) { modes.retain(mode => mode.name != "dialog") }
+
+fn main() {
+  var dialog = Mode<Text, Text>("dialog")
+  dialog.bind([["esc"]], "close")
+  dialog.bind([["esc"], ["esc"]], "reset")
+
+  var keys = Dispatcher([Mode<Text, Text>("base"), dialog], timeout: 500ms)
+  keys.feed(["esc"], 0ms, (_, edit _) => {})  // This waits, so there's no output yet.
+  keys.change_modes(
+    (edit modes) => close_dialog(edit modes),
+    (output, edit modes) => if output is :fired("close", _) { close_dialog(edit modes) },
+  )
+
+  Console.print("{keys.modes.map(mode => mode.name)}")  // ["base"]
+}
+```
 
 A time is a Duration since any start that you like, such as `Clock.monotonic() - start`. If a tick or
 a chord has a time that's before the latest chord's, by the pending input's timeout or more, it finds

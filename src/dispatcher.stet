@@ -144,7 +144,8 @@ pub fn Dispatcher.flush(edit self, handle: fn(Output<S, C>, edit List<Mode<S, C>
 }
 
 // Changes the modes from outside a handler, as when a dialog opens. It flushes first, since what's
-// pending was meant for the old modes.
+// pending was meant for the old modes. So `handle` may change the stack before `change` gets it.
+// Remove a mode by its name, since `pop` could then take the wrong one.
 pub fn Dispatcher.change_modes<S: Symbol, C: Copy + Owned, E>(
   edit self,
   change: fn(edit List<Mode<S, C>>) fails E,

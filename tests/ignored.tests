@@ -197,3 +197,11 @@ test "the wait follows the bindings that are added to a mode after it's stacked"
   keys.change_modes((edit modes) => modes[0].bind([["j"], ["l"]], "right"), (_, edit _) => {})
   expect fed(edit keys, "j", 1s) == ""
 }
+
+test "a lock or a modifier that's fed by itself still takes a step" {
+  alone = each("caps", "ctrl")
+  var keys = keys_with([("ctrl+x ctrl+s", "save"), ("ctrl+s", "search")])
+  expect fed(edit keys, "ctrl+x", 0ms) == ""
+  expect fed(edit keys, alone, 10ms) == "ctrl+x {alone}"
+  expect fed(edit keys, "ctrl+s", 20ms) == "search[ctrl+s]"
+}

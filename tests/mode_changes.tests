@@ -122,3 +122,21 @@ test "a change that fails keeps the edits that it had made" {
 
   expect keys.modes.map(mode => mode.name) == ["normal", "insert"]
 }
+
+fn close_dialog(edit modes: List<Mode<Char, Text>>) { modes.retain(mode => mode.name != "dialog") }
+
+test "removing a dialog by its name keeps the base mode, even if its handler closes it first" {
+  (input, outputs) = each(("", ""), ("e", "dialog(e)"))
+  var keys = Dispatcher([normal_mode(), mode_of("dialog", ["e", "e e"])], 1s), log = List<Text>()
+  expect typed(edit keys, input) == ""
+  keys.change_modes(
+    (edit modes) => close_dialog(edit modes),
+    (output, edit modes) => {
+      log.push(shown(output))
+      close_dialog(edit modes)
+    },
+  )
+
+  expect log.join(" ") == outputs
+  expect keys.modes.map(mode => mode.name) == ["normal"]
+}
