@@ -43,9 +43,9 @@ fn main() {
 demo/editor.stet is a modal editor, and demo/fighter.stet is a game loop.
 
 **In an editor, don't feed a lock or a modifier that's pressed alone,** such as Caps Lock, Num Lock,
-Ctrl or Shift. Feed a chord when any other key goes down, with the modifiers that are held then. Every
-chord takes a step, even if all of its symbols are ignored. So feeding Caps Lock or Ctrl between
-Ctrl+X and Ctrl+S breaks that shortcut, and runs whatever Ctrl+S does by itself.
+Ctrl or Shift. Feed a chord when any other key goes down, with the modifiers that are held then.
+Every chord takes a step, even if all of its symbols are ignored. So feeding Caps Lock or Ctrl
+between Ctrl+X and Ctrl+S breaks that shortcut, and runs whatever Ctrl+S does by itself.
 
 ## Open steps
 A step is exact, and matches only its own chord, unless you make it open. An open step matches every
@@ -131,11 +131,11 @@ list, as in `(output, edit modes) => if output is :fired(:insert, _) { modes.pus
 Input that followed the command then goes to the new modes, even if it had already arrived. A
 handler can't fail, so catch failures inside it.
 
-**Remove a mode by its name, and not with `pop`.** `change_modes` flushes before it calls `change`, so
-a pending command runs first, and its handler may change the stack. Say that a dialog binds `esc esc`,
-and `esc` to close it. If esc is pending when you close it from outside, the handler has already
-removed it, and a `pop` would take the base mode. Give it a name that no other mode has, and it's safe
-to remove twice:
+**Remove a mode by its name, and not with `pop`.** `change_modes` flushes before it calls `change`,
+so a pending command runs first, and its handler may change the stack. Say that a dialog binds
+`esc esc`, and `esc` to close it. If esc is pending when you close it from outside, the handler has
+already removed it, and a `pop` would take the base mode. Give it a name that no other mode has, and
+it's safe to remove twice:
 
 ```stet
 import local/chords { Dispatcher, Mode }
@@ -158,10 +158,10 @@ fn main() {
 }
 ```
 
-A time is a Duration since any start that you like, such as `Clock.monotonic() - start`. If a tick or
-a chord has a time that's before the latest chord's, by the pending input's timeout or more, it finds
-that timeout run out, just as at the deadline. So a stray time or a restarted clock seldom joins two
-presses, but there are limits:
+A time is a Duration since any start that you like, such as `Clock.monotonic() - start`. If a tick
+or a chord has a time that's before the latest chord's, by the pending input's timeout or more, it
+finds that timeout run out, just as at the deadline. So a stray time or a restarted clock seldom
+joins two presses, but there are limits:
 - **A smaller step back goes unnoticed,** and with a huge timeout that's any step back. So still
   flush before you restart the clock, as for a new round.
 - **The deadline still follows a stray time until the next call.** After a chord that's wrongly
@@ -197,14 +197,14 @@ presses, but there are limits:
   3. Then the one that was bound first wins.
 - **What a deadline leaves is judged afresh,** in the modes as they now are. It stays pending if a
   longer binding could still fire on it, and its own timeout, from the latest chord, hasn't run out.
-  Otherwise it gives the next output, and so on. So with `g`, `g ctrl+x h` and `ctrl+x ctrl+s` bound,
-  g and Ctrl+X fire `g` after 500 ms, and Ctrl+X still gets its 5 s. A tick may therefore leave a new
-  deadline. A flush or `change_modes` resolves everything.
+  Otherwise it gives the next output, and so on. So with `g`, `g ctrl+x h` and `ctrl+x ctrl+s`
+  bound, g and Ctrl+X fire `g` after 500 ms, and Ctrl+X still gets its 5 s. A tick may therefore
+  leave a new deadline. A flush or `change_modes` resolves everything.
 
 Each chord, and each output, costs at most one hash lookup per mode for each pending chord, however
 many all-exact bindings there are. With four modes of 50,000, a million chords took about 0.2 s.
 If the two timeouts differ, each `feed`, `tick` and `deadline()` looks the pending input up once
-more, and those chords took about half as long again.
+more, and those chords took about half as long again. So may each output at a deadline.
 Stacking a mode that you also keep copies it, which took 0.2 ms for 1,000 bindings and 10 ms for
 50,000. To switch between large modes, `swap` them instead.
 
@@ -215,6 +215,8 @@ took 0.4 ms and one of 30 texts took 0.7 ms. The report for two such modes took 
 A dispatcher that ignores symbols copies the pending input without them for each lookup. With 1,000
 ignored symbols, two of them always held, the million chords took about a quarter longer. With
 1,000 chords pending, a chord took four times as long, or 0.1 ms. With none, there is no copy.
+Before it waits, it also checks that a longer binding isn't disabled. It passes over disabled ones
+one by one, so a chord that started 50,000 of them took 1 ms.
 
 ## How the report prints
 A space separates steps, `+` joins a chord's symbols, and `()` is the empty chord. An open step ends
@@ -226,9 +228,9 @@ other character prints as it is, even if it doesn't show.
 ```
 " " f (find, in base) is hidden by " " (play, in top)
 ```
-Inside the quotes it uses `\"`, `\\`, `\n`, `\r` and `\t`, and writes any other control character, or
-one of those blanks, as in `\u{1b}`. Commands and modes' names are never quoted, and nor is a chord
-that's printed on its own, which is still the text that was typed.
+Inside the quotes it uses `\"`, `\\`, `\n`, `\r` and `\t`, and writes any other control character,
+or one of those blanks, as in `\u{1b}`. Commands and modes' names are never quoted, and nor is a
+chord that's printed on its own, which is still the text that was typed.
 
 ## What's proved
 - No input is lost, doubled or reordered. After any call, the chords given to the handler and then
@@ -280,8 +282,10 @@ or a hang in your own handler, `change` or `rank`, or running out of memory.
 **Only tested:** the printed text of chords, errors and the report, including which symbols are
 quoted and that they can be read back, that `disabled_bindings` lists each once and in order, and
 that a deadline stops at the largest Duration. Whole sessions are also compared with a plain model,
-with the locks on and off, and with and without their disabled bindings. The
-costs above are only measured, by test/large.stet, and no test fails if they grow.
+with the locks on and off, with and without their disabled bindings, and with ticks that are prompt,
+late or missed. So the rules that compare two whole sessions are only tested: that removing a
+disabled binding changes nothing, and that a late tick only delays outputs. The costs above are only
+measured, by test/large.stet, and no test fails if they grow.
 
 **Checked at run time:** a timeout that isn't above zero panics, and so does a chord with two
 different symbols of the same rank. Nothing finds such a tie until both are in one chord, which may

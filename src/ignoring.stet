@@ -36,6 +36,8 @@ fn Mode.is_disabled(self, index: Size, ignored: Set<S>) -> Bool {
 
   claim result == @bindings[index].lists_any(ignored)
 
+  if ignored.is_empty() { return false }
+
   // Every wait comes here. Comparing the two sets is quicker than reading a long binding.
   steps = @bindings[index].steps
   if min(@symbols.size, ignored.size) < steps.size and not @symbols.has_any(ignored) {

@@ -95,6 +95,35 @@ fn open_bindings<S: Symbol>(kind: Str, symbol: fn(Int) -> S, ignored: [S] = []) 
   Console.print("1,000 shadows reported in {Clock.monotonic() - start}")
 }
 
+// Each chord starts 50,000 bindings, which are all disabled at their last step.
+fn many_disabled() {
+  var mode = Mode<Int, Int>("disabled")
+  for n in 0..50_000 { mode.bind([[0], [n], [-1]], n) }
+
+  start = Clock.monotonic()
+  totals = dispatched([mode], List.filled(1000, 0), half_typed_timeout: 5s, ignored: [-1])
+  if totals.unused != 1000 { panic("a disabled binding fired") }
+  Console.print("a chord that starts 50,000 of them took {(Clock.monotonic() - start) / 1000}")
+}
+
+// One deadline gives 3,999 outputs. Only one timeout has run out, so each is judged by a lookup.
+fn long_deadline() {
+  var mode = Mode<Int, Int>("long")
+  mode.bind([[0]], 0)
+  mode.bind(List.filled(3999, [0].list()) + [[1], [2]], 1)
+  mode.bind([[1], [3]], 2)
+
+  var keys = Dispatcher([mode], timeout: 1s, half_typed_timeout: 5s), totals = Totals {}
+  for symbol in List.filled(3999, 0) + [1] {
+    keys.feed([symbol], 0s, (output, edit _) => totals.add(output))
+  }
+
+  start = Clock.monotonic()
+  keys.tick(1s, (output, edit _) => totals.add(output))
+  if totals.commands != 3999 or keys.deadline() != 5s { panic("the last chord was cut short") }
+  Console.print("a deadline for 4,000 pending chords in {Clock.monotonic() - start}")
+}
+
 fn main() {
   Console.print("With one timeout:")
   many_bindings(half_typed_timeout: none)
@@ -113,4 +142,10 @@ fn main() {
   many_bindings(half_typed_timeout: 5s, ignored)
   long_binding(half_typed_timeout: 5s, ignored)
   open_bindings("numbers", n => n, ignored)
+
+  Console.print("With disabled bindings:")
+  many_disabled()
+
+  Console.print("With a deadline that leaves input pending:")
+  long_deadline()
 }
