@@ -206,11 +206,13 @@ fn fed_in_two_steps(
   referee.add(chord, now)
   keys.tick(now, (output, edit modes) => referee.handle(output, edit modes))
 
-  // The chord hasn't joined the earlier input yet, and now may.
+  // The chord hasn't joined the earlier input yet.
   prove identical(referee.modes, keys.modes)
   prove referee.earlier == keys.pending
   prove referee.open == [chord]
   prove referee.approves
+
+  // It now may, since what's left of that input still has time.
   prove referee.is_done_with_earlier()
 
   keys.add_chord(symbols, now, (output, edit modes) => referee.handle(output, edit modes))

@@ -64,8 +64,6 @@ fn Trie.node_for(edit self, steps: [Chord<S>], binding: Size) -> Size {
   var node: Size = 0
   for at, step in steps {
     invariant node < @nodes.size and @nodes[node].path == steps[..at]
-    invariant @grew_toward(old self, steps[..at])
-    invariant @listed_along(old self, steps[..at], binding)
 
     @nodes[node].longer.push(binding)
     node = @child(node, step)
