@@ -22,7 +22,7 @@ None.
 8. Input that a binding matches, or matches a start of, never waits more than the ordinary timeout
    after the latest chord.
 9. All other pending input is half typed. It waits for just the second timeout after the latest
-   chord, unless another chord, a flush or a change of modes comes first.
+   chord, unless another chord, a flush, a change of modes or rule 19's step back comes first.
 10. No symbol shows in the report as a blank or as a raw control character. The owner's list of
     blank characters, which README.md gives, is the limit.
 11. A command fires only on chords that match its steps, and gets them just as they were fed.

@@ -257,7 +257,7 @@ chord that's printed on its own, which is still the text that was typed.
   grow and is within its own timeout, and no further. A chord only joins what's left then. Any other
   tick changes nothing, and a flush leaves nothing pending.
 - Pending input is always shorter than the longest binding in the stack. While a longer binding
-  could still fire, only the deadline, a flush or `change_modes` ends the wait.
+  could still fire, only its timeout running out, a flush or `change_modes` ends the wait.
 - Input only stays pending while a longer binding could still fire, whatever is ignored. So it never
   waits for one that's hidden or disabled.
 - The report names exactly the hidden bindings, each once, from the bottom mode up and in the order
