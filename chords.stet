@@ -12,6 +12,7 @@ part src/matching
 part src/trie
 part src/layers
 part src/ignoring
+part src/disabled
 part src/dispatcher
 part src/shadowing
 part src/quoting

@@ -1,6 +1,6 @@
 // Laws about several calls. This file is only here for its proofs, and users can't import it.
 import ./chords {
-  Binding, Chord, Dispatcher, Mode, Output, Shadow, can_continue_without, is_best_match, is_hidden,
+  Binding, Chord, Dispatcher, Mode, Output, Shadow, can_continue, is_best_match, is_hidden,
   is_next_output, is_reported, is_stricter, shadows, stripped,
 }
 
@@ -95,7 +95,7 @@ fn Referee.handle(edit self, output: Output<Int, Int>, edit modes: Modes) {
       and identical(modes, @modes)
       and output.chords().is_prefix_of(input)
       and is_next_output(@modes, stripped(input, @ignored), output.without(@ignored))
-      and not (is_open and can_continue_without(@modes, stripped(input, @ignored), @ignored))
+      and not (is_open and can_continue(@modes, stripped(input, @ignored), @ignored))
   )
 
   @earlier = proof_only(if is_open { [] } else { rest })
@@ -109,7 +109,7 @@ pub spec fn Referee.is_done_with_earlier(self) -> Bool {
   seen = stripped(@earlier, @ignored)
   is_bound = any mode in @modes { mode.matches(seen) }
   has_time = if is_bound { @time_left.if_bound } else { @time_left.if_half_typed }
-  @earlier.is_empty() or (has_time and can_continue_without(@modes, seen, @ignored))
+  @earlier.is_empty() or (has_time and can_continue(@modes, seen, @ignored))
 }
 
 // Whether the referee has found no fault, and has the dispatcher's modes, ignored symbols, input
@@ -315,7 +315,7 @@ fn first_fed(edit keys: Dispatcher<Int, Int>, symbols: [Int], now: Duration) -> 
   claim if result is some(output) {
     is_next_output(keys.modes, seen, output.without(keys.ignored))
       and output.chords().is_prefix_of(input)
-      and not can_continue_without(keys.modes, seen, keys.ignored)
+      and not can_continue(keys.modes, seen, keys.ignored)
   } else {
     keys.pending == input
   }
@@ -376,7 +376,7 @@ proof fn later_input_is_irrelevant(
   output: Output<Int, Int>,
 ) {
   require start.is_prefix_of(input),
-    not can_continue_without(modes, start, ignored),
+    not can_continue(modes, start, ignored),
     is_next_output(modes, start, output)
   require every chord in input {
     every symbol in chord.symbols { not ignored.has(symbol) }
@@ -417,7 +417,7 @@ proof fn longer_match_is_hidden(
   layer: Int,
   longer: Binding<Int, Int>,
 ) {
-  require not can_continue_without(modes, start, ignored), longer.extends(start)
+  require not can_continue(modes, start, ignored), longer.extends(start)
   require not longer.lists_any(ignored)
   require every chord in start {
     every symbol in chord.symbols { not ignored.has(symbol) }

@@ -25,7 +25,7 @@ pub type Dispatcher<S: Symbol, C: Copy + Owned> {
   last_fed_at: Duration,
 }
   // Input only waits for a binding that could still fire.
-  claim @pending.is_empty() or can_continue_without(@modes, stripped(@pending, @ignored), @ignored)
+  claim @pending.is_empty() or can_continue(@modes, stripped(@pending, @ignored), @ignored)
   // It never outgrows the longest binding.
   claim @pending.is_empty() or any mode in @modes {
     any binding in mode.bindings { @pending.size < binding.steps.size }
@@ -182,7 +182,7 @@ fn is_half_typed<S: Symbol, C: Copy + Owned>(
 ) -> Bool {
   claim result == every mode in modes { not mode.matches(stripped(pending, ignored)) }
 
-  decide_ignoring(modes, pending, ignored, may_wait: false) is :hand_back
+  strip_and_decide(modes, pending, ignored, may_wait: false) is :hand_back
 }
 
 // Delivers outputs until the pending input is used up or has to wait.
@@ -195,7 +195,7 @@ fn resolve<S: Symbol, C: Copy + Owned>(
 ) {
   claim pending.is_empty()
     or (may_wait.allows(modes, pending, ignored)
-      and can_continue_without(modes, stripped(pending, ignored), ignored))
+      and can_continue(modes, stripped(pending, ignored), ignored))
 
   loop {
     decreases pending.size
@@ -215,8 +215,7 @@ fn next_output<S: Symbol, C: Copy + Owned>(
 ) -> Output<S, C>? {
   spec input = stripped(old pending, ignored)
 
-  claim (result is none)
-    == (input.is_empty() or (may_wait and can_continue_without(modes, input, ignored)))
+  claim (result is none) == (input.is_empty() or (may_wait and can_continue(modes, input, ignored)))
   claim if result is some(output) {
     output.chords() + pending == old pending
       and pending.size < old pending.size
@@ -227,7 +226,7 @@ fn next_output<S: Symbol, C: Copy + Owned>(
 
   if pending.is_empty() { return none }
 
-  match decide_ignoring(modes, pending, ignored, may_wait) {
+  match strip_and_decide(modes, pending, ignored, may_wait) {
     :wait => none
     :fire(place) => {
       binding = modes[place.layer].bindings[place.index]

@@ -1,7 +1,8 @@
+// Strips the ignored symbols from input. disabled.stet deals with the bindings that list them.
 part of chords
 
 // Decides as if the ignored symbols weren't in the input.
-fn decide_ignoring<S: Symbol, C: Copy + Owned>(
+fn strip_and_decide<S: Symbol, C: Copy + Owned>(
   modes: [Mode<S, C>],
   input: [Chord<S>],
   ignored: Set<S>,
@@ -9,15 +10,15 @@ fn decide_ignoring<S: Symbol, C: Copy + Owned>(
 ) -> Decision {
   spec seen = stripped(input, ignored)
 
-  claim (result is :wait) == (may_wait and can_continue_without(modes, seen, ignored))
+  claim (result is :wait) == (may_wait and can_continue(modes, seen, ignored))
   claim if result is :fire(place) { is_best_match(modes, place.layer, place.index, seen) }
   claim if result is :hand_back {
     every mode in modes { not mode.matches(seen) }
   }
 
   // A dispatcher that ignores nothing doesn't pay for a copy of the input.
-  if ignored.is_empty() { return decide(modes, input, ignored, may_wait) }
-  decide(modes, input.map(chord => chord.without(ignored)), ignored, may_wait)
+  if ignored.is_empty() { return decide_stripped(modes, input, ignored, may_wait) }
+  decide_stripped(modes, input.map(chord => chord.without(ignored)), ignored, may_wait)
 }
 
 fn Chord.without(self, ignored: Set<S>) -> Chord<S> {
@@ -29,22 +30,6 @@ fn Chord.without(self, ignored: Set<S>) -> Chord<S> {
   claim if every symbol in @symbols { not ignored.has(symbol) } { result == self }
 
   Chord { symbols: @symbols.filter(symbol => not ignored.has(symbol)), is_open: @is_open }
-}
-
-fn Mode.is_disabled(self, index: Size, ignored: Set<S>) -> Bool {
-  proved require index < @bindings.size
-
-  claim result == @bindings[index].lists_any(ignored)
-
-  if ignored.is_empty() { return false }
-
-  // Every wait comes here. Comparing the two sets is quicker than reading a long binding.
-  steps = @bindings[index].steps
-  if min(@symbols.size, ignored.size) < steps.size and not @symbols.has_any(ignored) {
-    return false
-  }
-
-  steps.any(step => step.symbols.any(symbol => ignored.has(symbol)))
 }
 
 // The input as a dispatcher matches it. A chord that's left empty still takes its step.

@@ -9,7 +9,9 @@ type Decision = wait | fire(Place) | hand_back
 // The highest mode that can use the input decides. It waits if it has a longer binding that isn't
 // disabled and more input may come, and otherwise fires its best match. So a mode can delay a
 // shorter binding below it, but a mode is never kept waiting by one below it.
-fn decide<S: Symbol, C: Copy + Owned>(
+//
+// The input has already lost its ignored symbols. Here they only say which bindings are disabled.
+fn decide_stripped<S: Symbol, C: Copy + Owned>(
   modes: [Mode<S, C>],
   input: [Chord<S>],
   ignored: Set<S>,
@@ -19,7 +21,7 @@ fn decide<S: Symbol, C: Copy + Owned>(
     every symbol in chord.symbols { not ignored.has(symbol) }
   }
 
-  claim (result is :wait) == (may_wait and can_continue_without(modes, input, ignored))
+  claim (result is :wait) == (may_wait and can_continue(modes, input, ignored))
   claim if result is :fire(place) { is_best_match(modes, place.layer, place.index, input) }
   claim if result is :hand_back {
     every mode in modes { not mode.matches(input) }
@@ -46,7 +48,7 @@ pub spec fn is_hidden<S: Symbol, C: Copy + Owned>(
 
 // Whether the input is the start of a longer binding that isn't disabled, and no higher mode would
 // take it if the rest of that binding were typed.
-pub spec fn can_continue_without<S: Symbol, C: Copy + Owned>(
+pub spec fn can_continue<S: Symbol, C: Copy + Owned>(
   modes: [Mode<S, C>],
   input: [Chord<S>],
   ignored: Set<S>,
@@ -58,14 +60,6 @@ pub spec fn can_continue_without<S: Symbol, C: Copy + Owned>(
         and not is_hidden(modes, layer, input + binding.steps[input.size..])
     }
   }
-}
-
-// The same, where nothing is ignored.
-pub spec fn can_continue<S: Symbol, C: Copy + Owned>(
-  modes: [Mode<S, C>],
-  input: [Chord<S>],
-) -> Bool {
-  can_continue_without(modes, input, Set())
 }
 
 // Whether a binding wins the input in the highest mode that has a match.

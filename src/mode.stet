@@ -9,7 +9,8 @@ pub type Mode<S: Symbol, C: Copy + Owned> {
   pub readonly bindings: List<Binding<S, C>>,
   trie: Trie<S>,
   open_bindings: List<Size>,
-  symbols: Set<S>,
+  // This is only here so that `is_disabled` can clear a long binding without reading its steps.
+  listed_symbols: Set<S>,
 }
   claim every binding in @bindings { binding.steps.size > 0 }
   // No sequence is bound twice.
@@ -38,10 +39,10 @@ pub type Mode<S: Symbol, C: Copy + Owned> {
   // `open_bindings` has the position of every binding that has an open step.
   claim every at in @open_bindings { at < @bindings.size }
   claim every at, binding in @bindings { binding.is_exact() or @open_bindings.has(at) }
-  // `symbols` has every symbol that a binding lists.
+  // `listed_symbols` has every symbol that a binding lists.
   claim every binding in @bindings {
     every step in binding.steps {
-      every symbol in step.symbols { @symbols.has(symbol) }
+      every symbol in step.symbols { @listed_symbols.has(symbol) }
     }
   }
   // The report names a mode as it was first named.
@@ -62,7 +63,7 @@ pub fn Mode.new(take name: Text) -> Mode<S, C> {
   claim result.name == old name and result.bindings.is_empty()
   claim never panics
 
-  Mode { name, bindings: [], trie: Trie.new(), open_bindings: [], symbols: Set() }
+  Mode { name, bindings: [], trie: Trie.new(), open_bindings: [], listed_symbols: Set() }
 }
 
 // Binds a sequence to a command. Each step lists a chord's symbols, as in `[[:ctrl, :k], [:c]]`.
@@ -107,7 +108,7 @@ pub fn Mode.bind_steps(edit self, take steps: List<Chord<S>>, take command: C) f
   if @trie.has(steps) { fail :already_bound }
   @trie.add(steps, @bindings.size)
   if steps.any(step => step.is_open) { @open_bindings.push(@bindings.size) }
-  add_symbols(edit @symbols, steps)
+  add_symbols(edit @listed_symbols, steps)
   @bindings.push(Binding { steps, command })
 }
 
@@ -126,7 +127,7 @@ fn add_symbols<S: Symbol>(edit symbols: Set<S>, steps: [Chord<S>]) {
 type Lookup { best: Size?, can_grow: Bool }
 
 fn Mode.look_up(self, input: [Chord<S>], ignored: Set<S>, may_wait: Bool) -> Lookup {
-  claim result.can_grow == (may_wait and @extends_without(input, ignored))
+  claim result.can_grow == (may_wait and @can_grow(input, ignored))
   claim if result.best is some(index) { @is_winner(index, input) } else { not @matches(input) }
 
   // The trie only finds steps that equal their chords, so each open binding is tried as well.
@@ -144,7 +145,7 @@ fn Mode.look_up(self, input: [Chord<S>], ignored: Set<S>, may_wait: Bool) -> Loo
   }
 
   for tried, index in @open_bindings {
-    invariant if found.can_grow { may_wait and @extends_without(input, ignored) }
+    invariant if found.can_grow { may_wait and @can_grow(input, ignored) }
     invariant found.can_grow or not may_wait or every at, binding in @bindings {
       if @is_tried(at, tried) { not binding.extends(input) or binding.lists_any(ignored) }
     }
@@ -182,16 +183,6 @@ spec fn Mode.is_tried(self, index: Int, count: Int) -> Bool {
 // Whether one of this mode's bindings matches the input, or a start of it.
 pub spec fn Mode.matches(self, input: [Chord<S>]) -> Bool {
   any binding in @bindings { binding.matches(input) }
-}
-
-// Whether the input is the start of a longer binding of this mode.
-pub spec fn Mode.extends(self, input: [Chord<S>]) -> Bool {
-  any binding in @bindings { binding.extends(input) }
-}
-
-// The same, leaving out the bindings that these symbols disable.
-spec fn Mode.extends_without(self, input: [Chord<S>], ignored: Set<S>) -> Bool {
-  any binding in @bindings { binding.extends(input) and not binding.lists_any(ignored) }
 }
 
 pub spec fn Mode.is_longest_match(self, index: Int, input: [Chord<S>]) -> Bool {

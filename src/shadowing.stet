@@ -71,36 +71,9 @@ fn shadow_at<S: Symbol, C: Copy + Owned>(modes: [Mode<S, C>], place: Place) -> S
   }
 
   steps = modes[place.layer].bindings[place.index].steps
-  :fire(winner) = decide(modes, steps, ignored: Set(), may_wait: false) else return none
+  :fire(winner) = decide_stripped(modes, steps, ignored: Set(), may_wait: false) else return none
   if winner.layer == place.layer { return none }
   Shadow { hidden: binding_at(modes, place), hidden_by: binding_at(modes, winner) }
-}
-
-// The rest of the report, for a dispatcher that ignores symbols. A binding that lists one of them
-// can never fire, even with nothing above it. They're in the same order as for `shadows`.
-pub fn Dispatcher.disabled_bindings(self) -> List<LayeredBinding<S, C>> {
-  claim every found in result { found.is_in(@modes) and found.binding.lists_any(@ignored) }
-  claim every layer, mode in @modes {
-    every binding in mode.bindings {
-      if binding.lists_any(@ignored) {
-        any found in result { found.layer == layer and identical(found.binding, binding) }
-      }
-    }
-  }
-
-  claim never panics
-  claim terminates
-
-  var report = List<LayeredBinding<S, C>>()
-  for layer, mode in @modes {
-    for index in 0..mode.bindings.size {
-      if mode.is_disabled(index, @ignored) {
-        report.push(binding_at(@modes, Place { layer, index }))
-      }
-    }
-  }
-
-  report
 }
 
 fn binding_at<S: Symbol, C: Copy + Owned>(
@@ -109,12 +82,6 @@ fn binding_at<S: Symbol, C: Copy + Owned>(
 ) -> LayeredBinding<S, C> {
   mode = modes[place.layer]
   LayeredBinding { layer: place.layer, mode: mode.name, binding: mode.bindings[place.index] }
-}
-
-pub spec fn Binding.lists_any(self, symbols: Set<S>) -> Bool {
-  any step in @steps {
-    any symbol in step.symbols { symbols.has(symbol) }
-  }
 }
 
 pub spec fn is_reported<S: Symbol, C: Copy + Owned>(
