@@ -13,6 +13,7 @@ part src/trie
 part src/layers
 part src/ignoring
 part src/disabled
+part src/timing
 part src/dispatcher
 part src/shadowing
 part src/quoting

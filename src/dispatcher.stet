@@ -3,9 +3,6 @@ part of chords
 // Either a command and the chords that it consumed, or a chord that no binding used.
 pub type Output<S: Symbol, C: Copy + Owned> = fired(C, List<Chord<S>>) | unused(Chord<S>)
 
-// How long to wait for a sequence's next step. With no time at all, no sequence could be finished.
-pub type Timeout = Duration where it > 0s
-
 // Resolves input as it arrives. The last of `modes` is the top layer. `pending` is the input that's
 // waiting for more, oldest first. Chords are matched as if the `ignored` symbols weren't in them,
 // but keep those symbols in `pending` and in every output.
@@ -80,37 +77,12 @@ pub fn Dispatcher.feed(
   @add_chord(symbols, now, handle)
 }
 
-// The rest of `feed`, once nothing that's pending has timed out. proved.stet calls it too.
-internal fn Dispatcher.add_chord(
-  edit self,
-  symbols: [S],
-  now: Duration,
-  handle: fn(Output<S, C>, edit List<Mode<S, C>>),
-) {
-  @last_fed_at = now
-  @pending.push(Chord(symbols))
-  resolve(edit @modes, edit @pending, @ignored, MayWait.either_way(true), handle)
-}
-
 // When the pending input times out, or none if there isn't any. Call `tick` then. Any chord may
 // move it, either way, and a tick may leave a later one.
 pub fn Dispatcher.deadline(self) -> Duration? {
   claim (result is none) == @pending.is_empty()
 
   if @pending.is_empty() { none } else { @last_fed_at + @current_timeout() }
-}
-
-fn Dispatcher.current_timeout(self) -> Timeout {
-  claim result == @timeout_for_pending()
-
-  // Every feed and tick comes here, so skip the lookup where it would make no difference.
-  if @half_typed_timeout == @timeout { return @timeout }
-  if is_half_typed(@modes, @pending, @ignored) { @half_typed_timeout } else { @timeout }
-}
-
-// A stray time can't be told from a true one, so a timeout runs both ways from the latest chord.
-fn Dispatcher.is_within(self, timeout: Timeout, now: Duration) -> Bool {
-  now < @last_fed_at + timeout and @last_fed_at - now < timeout
 }
 
 // Gives the next output if the deadline has come, or if `now` is before the latest chord by the
@@ -127,20 +99,17 @@ pub fn Dispatcher.tick(edit self, now: Duration, handle: fn(Output<S, C>, edit L
   claim not @has_timed_out(now)
   claim @pending.is_empty() or @deadline() == old @fed_at() + @timeout_for_pending()
 
-  if @pending.is_empty() or @is_within(@current_timeout(), now) { return }
-  may_wait = MayWait {
-    if_bound: @is_within(@timeout, now),
-    if_half_typed: @is_within(@half_typed_timeout, now),
-  }
-
-  resolve(edit @modes, edit @pending, @ignored, may_wait, handle)
+  if @pending.is_empty() { return }
+  time_left = @time_left_at(now)
+  if time_left.for_input(@modes, @pending, @ignored) { return }
+  resolve(edit @modes, edit @pending, @ignored, time_left, handle)
 }
 
 // Resolves all of the pending input now, as if no more will come.
 pub fn Dispatcher.flush(edit self, handle: fn(Output<S, C>, edit List<Mode<S, C>>)) {
   claim @pending.is_empty()
 
-  resolve(edit @modes, edit @pending, @ignored, MayWait.either_way(false), handle)
+  resolve(edit @modes, edit @pending, @ignored, no_time_left, handle)
 }
 
 // Changes the modes from outside a handler, as when a dialog opens. It flushes first, since what's
@@ -157,51 +126,38 @@ pub fn Dispatcher.change_modes<S: Symbol, C: Copy + Owned, E>(
   change(edit @modes)
 }
 
-// Whether input has time to wait for more, which goes by which of the two timeouts it has.
-type MayWait { if_bound: Bool, if_half_typed: Bool }
+// The rest of `feed`, once nothing that's pending has timed out. proved.stet calls it too.
+internal fn Dispatcher.add_chord(
+  edit self,
+  symbols: [S],
+  now: Duration,
+  handle: fn(Output<S, C>, edit List<Mode<S, C>>),
+) {
+  @last_fed_at = now
+  @pending.push(Chord(symbols))
 
-fn MayWait.either_way(may_wait: Bool) -> MayWait {
-  MayWait { if_bound: may_wait, if_half_typed: may_wait }
+  // The chord restarts both timeouts. So even at the very largest time, it waits for the next call.
+  resolve(edit @modes, edit @pending, @ignored, all_time_left, handle)
 }
 
-fn MayWait.allows<S: Symbol, C: Copy + Owned>(
-  self,
-  modes: [Mode<S, C>],
-  pending: [Chord<S>],
-  ignored: Set<S>,
-) -> Bool {
-  // Every output comes here, so skip the lookup where it would make no difference.
-  if @if_bound == @if_half_typed { return @if_bound }
-  if is_half_typed(modes, pending, ignored) { @if_half_typed } else { @if_bound }
-}
-
-fn is_half_typed<S: Symbol, C: Copy + Owned>(
-  modes: [Mode<S, C>],
-  pending: [Chord<S>],
-  ignored: Set<S>,
-) -> Bool {
-  claim result == every mode in modes { not mode.matches(stripped(pending, ignored)) }
-
-  strip_and_decide(modes, pending, ignored, may_wait: false) is :hand_back
-}
-
-// Delivers outputs until the pending input is used up or has to wait.
+// Delivers outputs until the pending input is used up or has to wait. Each output may leave input
+// that has the other timeout.
 fn resolve<S: Symbol, C: Copy + Owned>(
   edit modes: List<Mode<S, C>>,
   edit pending: List<Chord<S>>,
   ignored: Set<S>,
-  may_wait: MayWait,
+  time_left: TimeLeft,
   handle: fn(Output<S, C>, edit List<Mode<S, C>>),
 ) {
   claim pending.is_empty()
-    or (may_wait.allows(modes, pending, ignored)
+    or (time_left.for_input(modes, pending, ignored)
       and can_continue(modes, stripped(pending, ignored), ignored))
 
   loop {
     decreases pending.size
 
-    has_time = may_wait.allows(modes, pending, ignored)
-    output = next_output(modes, edit pending, ignored, may_wait: has_time) else return
+    may_wait = time_left.for_input(modes, pending, ignored)
+    output = next_output(modes, edit pending, ignored, may_wait) else return
     handle(output, edit modes)
   }
 }
@@ -236,22 +192,6 @@ fn next_output<S: Symbol, C: Copy + Owned>(
     // Only the first chord is given up, since another binding may start at the second.
     :hand_back => :unused(pending.remove(0))
   }
-}
-
-// The time that was given with the latest chord.
-pub spec fn Dispatcher.fed_at(self) -> Duration { @last_fed_at }
-
-// Whether there's pending input, and this time is at or after its deadline, or is before the latest
-// chord's by its timeout or more.
-pub spec fn Dispatcher.has_timed_out(self, now: Duration) -> Bool {
-  @deadline() is some(deadline)
-    and (now >= deadline or @fed_at().micros() - now.micros() >= @timeout_for_pending().micros())
-}
-
-// How long after the latest chord the pending input times out.
-pub spec fn Dispatcher.timeout_for_pending(self) -> Duration {
-  input = stripped(@pending, @ignored)
-  if any mode in @modes { mode.matches(input) } { @timeout } else { @half_typed_timeout }
 }
 
 pub spec fn Output.chords(self) -> [Chord<S>] {
