@@ -41,7 +41,7 @@ pub fn no_input_is_lost(edit keys: Dispatcher<Int, Int>, call: Call, edit record
   claim terminates
 
   match call {
-    :feed(symbols, now) => fed_without_loss(edit keys, symbols, now, edit recorder)
+    :feed(symbols, now) => feed_loses_nothing(edit keys, symbols, now, edit recorder)
     :tick(now) => keys.tick(now, (output, edit modes) => recorder.handle(output, edit modes))
     :flush => keys.flush((output, edit modes) => recorder.handle(output, edit modes))
     :change_modes(change) => keys.change_modes(
@@ -53,7 +53,7 @@ pub fn no_input_is_lost(edit keys: Dispatcher<Int, Int>, call: Call, edit record
 
 // The rule is in three parts here, since the prover takes the invariants of `resolve`'s loop from
 // them. That loop may run both before and after the chord is added.
-fn fed_without_loss(
+fn feed_loses_nothing(
   edit keys: Dispatcher<Int, Int>,
   symbols: [Int],
   now: Duration,
@@ -136,12 +136,12 @@ pub fn outputs_follow_the_rules(
   claim referee.agrees_with(keys)
 
   match call {
-    :feed(symbols, now) => fed(edit keys, symbols, now, edit referee)
-    :tick(now) => ticked(edit keys, now, edit referee)
-    :flush => flushed(edit keys, edit referee)
+    :feed(symbols, now) => refereed_feed(edit keys, symbols, now, edit referee)
+    :tick(now) => refereed_tick(edit keys, now, edit referee)
+    :flush => refereed_flush(edit keys, edit referee)
     :change_modes(change) => {
       var given = List<Modes>()
-      changed_modes(edit keys, change, edit given, edit referee) catch _ {}
+      change_follows_the_flush(edit keys, change, edit given, edit referee) catch _ {}
       referee.modes = change.modes
     }
   }
@@ -172,13 +172,16 @@ fn Referee.time_left_at(self, now: Duration, keys: Dispatcher<Int, Int>) -> Time
 
 const no_time = TimeLeft { if_bound: false, if_half_typed: false }
 
-// Each kind of call is proved by itself. These spell out `agrees_with` a line at a time, since the
-// prover takes the invariants of `resolve`'s loop from them, and no closure can name what's
-// pending.
-fn fed(edit keys: Dispatcher<Int, Int>, symbols: [Int], now: Duration, edit referee: Referee) {
+// Each kind of call is proved by itself. A feed is proved to be the same as its two halves.
+fn refereed_feed(
+  edit keys: Dispatcher<Int, Int>,
+  symbols: [Int],
+  now: Duration,
+  edit referee: Referee,
+) {
   proved require referee.agrees_with(keys)
 
-  claim same as fed_in_two_steps
+  claim same as refereed_tick_then_add_chord
 
   chord = Chord(symbols)
   referee.begin_call(referee.time_left_at(now, keys))
@@ -186,8 +189,10 @@ fn fed(edit keys: Dispatcher<Int, Int>, symbols: [Int], now: Duration, edit refe
   keys.feed(symbols, now, (output, edit modes) => referee.handle(output, edit modes))
 }
 
-// `feed` runs that loop twice. The steps between its two halves are the first run's invariants.
-fn fed_in_two_steps(
+// This and the two below spell out `agrees_with` a line at a time, since the prover takes the
+// invariants of `resolve`'s loop from their claims, and no closure can name what's pending. `feed`
+// runs that loop twice, so the steps between its two halves are the first run's invariants.
+fn refereed_tick_then_add_chord(
   edit keys: Dispatcher<Int, Int>,
   symbols: [Int],
   now: Duration,
@@ -218,7 +223,7 @@ fn fed_in_two_steps(
   keys.add_chord(symbols, now, (output, edit modes) => referee.handle(output, edit modes))
 }
 
-fn ticked(edit keys: Dispatcher<Int, Int>, now: Duration, edit referee: Referee) {
+fn refereed_tick(edit keys: Dispatcher<Int, Int>, now: Duration, edit referee: Referee) {
   proved require referee.agrees_with(keys)
 
   claim identical(referee.modes, keys.modes)
@@ -231,7 +236,7 @@ fn ticked(edit keys: Dispatcher<Int, Int>, now: Duration, edit referee: Referee)
   keys.tick(now, (output, edit modes) => referee.handle(output, edit modes))
 }
 
-fn flushed(edit keys: Dispatcher<Int, Int>, edit referee: Referee) {
+fn refereed_flush(edit keys: Dispatcher<Int, Int>, edit referee: Referee) {
   proved require referee.agrees_with(keys)
 
   claim identical(referee.modes, keys.modes)
@@ -244,7 +249,7 @@ fn flushed(edit keys: Dispatcher<Int, Int>, edit referee: Referee) {
 }
 
 // `given` gets the modes that the change was given, each time that it's called.
-fn changed_modes(
+fn change_follows_the_flush(
   edit keys: Dispatcher<Int, Int>,
   change: Change,
   edit given: List<Modes>,
@@ -272,7 +277,10 @@ fn changed_modes(
 }
 
 // Types some input with no pause, flushes, and returns the first output.
-fn first_output(take keys: Dispatcher<Int, Int>, input: [List<Int>]) -> Output<Int, Int>? {
+fn first_output_of_typing(
+  take keys: Dispatcher<Int, Int>,
+  input: [List<Int>],
+) -> Output<Int, Int>? {
   spec chords = input.map(symbols => Chord(symbols))
   spec modes = old keys.modes
   spec ignored = old keys.ignored
@@ -289,7 +297,7 @@ fn first_output(take keys: Dispatcher<Int, Int>, input: [List<Int>]) -> Output<I
   for at, symbols in input {
     invariant keys.pending == chords[..at] and (at == 0 or keys.fed_at() == 0s)
 
-    if first_fed(edit keys, symbols, 0s) is some(output) {
+    if first_output_of_feed(edit keys, symbols, 0s) is some(output) {
       proof later_input_is_irrelevant(
         modes,
         ignored,
@@ -301,11 +309,15 @@ fn first_output(take keys: Dispatcher<Int, Int>, input: [List<Int>]) -> Output<I
     }
   }
 
-  first_flushed(edit keys)
+  first_output_of_flush(edit keys)
 }
 
 // A chord that comes in time joins the pending input, and they wait if a binding could use more.
-fn first_fed(edit keys: Dispatcher<Int, Int>, symbols: [Int], now: Duration) -> Output<Int, Int>? {
+fn first_output_of_feed(
+  edit keys: Dispatcher<Int, Int>,
+  symbols: [Int],
+  now: Duration,
+) -> Output<Int, Int>? {
   spec input = old keys.pending + [Chord(symbols)]
   spec seen = stripped(input, old keys.ignored)
 
@@ -329,7 +341,7 @@ fn first_fed(edit keys: Dispatcher<Int, Int>, symbols: [Int], now: Duration) -> 
   first
 }
 
-fn first_flushed(edit keys: Dispatcher<Int, Int>) -> Output<Int, Int>? {
+fn first_output_of_flush(edit keys: Dispatcher<Int, Int>) -> Output<Int, Int>? {
   spec input = old keys.pending
   spec ignored = old keys.ignored
 
@@ -364,7 +376,7 @@ pub fn wait_suits_its_ending(
 
   keys.feed(symbols, now, (output, edit modes) => recorder.handle(output, edit modes))
   deadline = keys.deadline()
-  (deadline, first_flushed(edit keys))
+  (deadline, first_output_of_flush(edit keys))
 }
 
 // Once input can't continue, nothing that follows it would have changed its first output.
@@ -496,7 +508,7 @@ pub fn report_agrees_with_dispatch(
   proof spare_acts_as_open(modes, typed, chords, spare, expected)
   keys = Dispatcher(modes, 1s, ignored: ignored)
   spec left_out = keys.ignored
-  output = first_output(keys, input) else return proof_only(false)
+  output = first_output_of_typing(keys, input) else return proof_only(false)
   proof nothing_is_stripped(typed, chords, spare, left_out)
   proof only_the_winner_fires(modes, expected, chords, output)
   proof_only(fires(output, expected, chords))
