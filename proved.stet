@@ -1,31 +1,11 @@
 // Laws about several calls. This file is only here for its proofs, and users can't import it.
+part proofs/calls
+part proofs/referee
+part proofs/each_call
+
 import ./chords {
   Binding, Chord, Dispatcher, Mode, Output, Shadow, can_continue, is_best_match, is_hidden,
   is_next_output, is_reported, is_stricter, shadows, stripped,
-}
-
-pub type Modes = List<Mode<Int, Int>>
-pub type Call = feed(List<Int>, Duration) | tick(Duration) | flush | change_modes(Change)
-
-// A change from outside, which replaces the modes with any others, and may then fail.
-pub data Change { modes: Modes, is_failing: Bool }
-type ChangeFailed {}
-
-fn Change.apply(self, edit modes: Modes) {
-  modes = @modes
-  if @is_failing { fail ChangeFailed {} }
-}
-
-// A handler that keeps each output's chords, and may replace the modes with any others each time.
-pub data Recorder { chords: List<Chord<Int>>, changes: List<Modes?> }
-
-fn Recorder.handle(edit self, output: Output<Int, Int>, edit modes: Modes) {
-  match output {
-    :fired(_, consumed) => @chords.extend(consumed)
-    :unused(chord) => @chords.push(chord)
-  }
-
-  if @changes.pop() is some(some(others)) { modes = others }
 }
 
 // Whatever the call, its outputs and then what's left pending are what was pending and then what
@@ -51,78 +31,6 @@ pub fn no_input_is_lost(edit keys: Dispatcher<Int, Int>, call: Call, edit record
   }
 }
 
-// The rule is in three parts here, since the prover takes the invariants of `resolve`'s loop from
-// them. That loop may run both before and after the chord is added.
-fn feed_loses_nothing(
-  edit keys: Dispatcher<Int, Int>,
-  symbols: [Int],
-  now: Duration,
-  edit recorder: Recorder,
-) {
-  spec before = old recorder.chords + old keys.pending
-
-  claim recorder.chords.size + keys.pending.size == before.size + 1
-  claim before.is_prefix_of(recorder.chords + keys.pending)
-  claim (recorder.chords + keys.pending).last() == Chord(symbols)
-
-  keys.feed(symbols, now, (output, edit modes) => recorder.handle(output, edit modes))
-}
-
-// A handler that judges each output by the README's rules. It has its own copy of the modes, which
-// only its own changes touch, and of the input that has had no output yet. `earlier` came before
-// this call, and `time_left` says which timeouts it still has. Only once what's left of it may go
-// on waiting does that join `open`, which starts with the call's own chord, if there is one.
-pub data Referee {
-  modes: Modes,
-  ignored: Set<Int>,
-  fed_at: Duration,
-  time_left: TimeLeft,
-  earlier: ProofOnly<List<Chord<Int>>>,
-  open: ProofOnly<List<Chord<Int>>>,
-  changes: List<Modes?>,
-  approves: ProofOnly<Bool>,
-}
-
-pub data TimeLeft { if_bound: Bool, if_half_typed: Bool }
-
-fn Referee.handle(edit self, output: Output<Int, Int>, edit modes: Modes) {
-  spec is_open = @is_done_with_earlier()
-  spec input = if is_open { @earlier + @open } else { @earlier }
-  spec rest = input[min(output.chords().size, input.size)..]
-
-  @approves = proof_only(
-    @approves
-      and identical(modes, @modes)
-      and output.chords().is_prefix_of(input)
-      and is_next_output(@modes, stripped(input, @ignored), output.without(@ignored))
-      and not (is_open and can_continue(@modes, stripped(input, @ignored), @ignored))
-  )
-
-  @earlier = proof_only(if is_open { [] } else { rest })
-  @open = proof_only(if is_open { rest } else { @open })
-  if @changes.pop() is some(some(others)) { modes = others }
-  @modes = modes
-}
-
-// Whether the earlier input is used up, or could still grow and has time left of its own.
-pub spec fn Referee.is_done_with_earlier(self) -> Bool {
-  seen = stripped(@earlier, @ignored)
-  is_bound = any mode in @modes { mode.matches(seen) }
-  has_time = if is_bound { @time_left.if_bound } else { @time_left.if_half_typed }
-  @earlier.is_empty() or (has_time and can_continue(@modes, seen, @ignored))
-}
-
-// Whether the referee has found no fault, and has the dispatcher's modes, ignored symbols, input
-// and time of the latest chord.
-pub spec fn Referee.agrees_with(self, keys: Dispatcher<Int, Int>) -> Bool {
-  @approves
-    and identical(@modes, keys.modes)
-    and identical(@ignored, keys.ignored)
-    and @is_done_with_earlier()
-    and @earlier + @open == keys.pending
-    and (keys.pending.is_empty() or @fed_at == keys.fed_at())
-}
-
 // Every call keeps the two in agreement. So in any series of calls, each output is the right one
 // for the modes that were last set, and nothing but the caller's own changes touches the modes.
 // No input is cut short, or outstays its own timeout.
@@ -145,107 +53,6 @@ pub fn outputs_follow_the_rules(
       referee.modes = change.modes
     }
   }
-}
-
-fn Referee.begin_call(edit self, time_left: TimeLeft) {
-  @time_left = time_left
-  @earlier = proof_only(@earlier + @open)
-  @open = proof_only([])
-}
-
-fn Referee.add(edit self, chord: Chord<Int>, now: Duration) {
-  @open = proof_only([chord])
-  @fed_at = now
-}
-
-const largest_time = Duration.from_ms(Int.max_value())
-
-// A timeout runs both ways from the latest chord, and no deadline is past the largest time.
-fn Referee.time_left_at(self, now: Duration, keys: Dispatcher<Int, Int>) -> TimeLeft {
-  gap = (now - @fed_at).abs()
-  has_time = now < largest_time
-  TimeLeft {
-    if_bound: has_time and gap < keys.timeout,
-    if_half_typed: has_time and gap < keys.half_typed_timeout,
-  }
-}
-
-const no_time = TimeLeft { if_bound: false, if_half_typed: false }
-
-// Each kind of call is proved by itself. A feed is proved to be the same as its two halves.
-fn refereed_feed(
-  edit keys: Dispatcher<Int, Int>,
-  symbols: [Int],
-  now: Duration,
-  edit referee: Referee,
-) {
-  proved require referee.agrees_with(keys)
-
-  claim same as refereed_tick_then_add_chord
-
-  chord = Chord(symbols)
-  referee.begin_call(referee.time_left_at(now, keys))
-  referee.add(chord, now)
-  keys.feed(symbols, now, (output, edit modes) => referee.handle(output, edit modes))
-}
-
-// This and the two below spell out `agrees_with` a line at a time, since the prover takes the
-// invariants of `resolve`'s loop from their claims, and no closure can name what's pending. `feed`
-// runs that loop twice, so the steps between its two halves are the first run's invariants.
-fn refereed_tick_then_add_chord(
-  edit keys: Dispatcher<Int, Int>,
-  symbols: [Int],
-  now: Duration,
-  edit referee: Referee,
-) {
-  proved require referee.agrees_with(keys)
-
-  claim identical(referee.modes, keys.modes)
-  claim referee.earlier + referee.open == keys.pending
-  claim referee.is_done_with_earlier()
-  claim referee.approves
-  claim identical(referee.ignored, keys.ignored) and referee.fed_at == keys.fed_at()
-
-  chord = Chord(symbols)
-  referee.begin_call(referee.time_left_at(now, keys))
-  referee.add(chord, now)
-  keys.tick(now, (output, edit modes) => referee.handle(output, edit modes))
-
-  // The chord hasn't joined the earlier input yet.
-  prove identical(referee.modes, keys.modes)
-  prove referee.earlier == keys.pending
-  prove referee.open == [chord]
-  prove referee.approves
-
-  // It now may, since what's left of that input still has time.
-  prove referee.is_done_with_earlier()
-
-  keys.add_chord(symbols, now, (output, edit modes) => referee.handle(output, edit modes))
-}
-
-fn refereed_tick(edit keys: Dispatcher<Int, Int>, now: Duration, edit referee: Referee) {
-  proved require referee.agrees_with(keys)
-
-  claim identical(referee.modes, keys.modes)
-  claim referee.earlier == keys.pending
-  claim referee.open.is_empty()
-  claim referee.is_done_with_earlier()
-  claim referee.approves
-
-  referee.begin_call(referee.time_left_at(now, keys))
-  keys.tick(now, (output, edit modes) => referee.handle(output, edit modes))
-}
-
-fn refereed_flush(edit keys: Dispatcher<Int, Int>, edit referee: Referee) {
-  proved require referee.agrees_with(keys)
-
-  claim identical(referee.modes, keys.modes)
-  claim referee.earlier == keys.pending
-  claim referee.open.is_empty()
-  claim referee.approves
-
-  referee.begin_call(no_time)
-  keys.flush((output, edit modes) => referee.handle(output, edit modes))
 }
 
 // `given` gets the modes that the change was given, each time that it's called.
