@@ -1,12 +1,40 @@
-// Laws about several calls. This file is only here for its proofs, and users can't import it.
+// The laws that README.md relies on, with Int for symbols and commands. This file is only here for
+// its proofs, and users can't import it.
+//
+// Outputs
+//   No input is lost, doubled or reordered.               no_input_is_lost
+//   Each output is the right one, at the right time.      outputs_follow_the_rules
+//   A change from outside comes once, after the flush.    change_follows_the_flush
+//   The deadline goes by whether input is half typed.     wait_suits_its_ending
+// Matching
+//   A command only fires on chords that match its steps.  fires_on_its_steps
+//   An open step never takes an exact binding's input.    exact_binding_keeps_its_input
+//   Ignored symbols make no difference.                   locks_make_no_difference
+// The report
+//   A hidden binding never fires.                         hidden_never_fires
+//   Nor does a disabled one.                              disabled_never_matches
+//   Typing a binding fires what the report says.          report_agrees_with_dispatch
+// Chords and modes
+//   A chord is a set.                                     chords_are_sets
+//   `bind` is `bind_steps` with exact steps.              bind_is_exact
+//
+// A rule about one call or one type is claimed on that call or type, in src/. README.md names each.
+
+// What the laws are stated with. A change to these changes what's proved.
 part proofs/calls
 part proofs/referee
+
+// Lemmas, which only help the prover.
 part proofs/each_call
+part proofs/first_output
+part proofs/winners
 
 import ./chords {
   Binding, Chord, Dispatcher, Mode, Output, Shadow, can_continue, is_best_match, is_hidden,
   is_next_output, is_reported, is_stricter, shadows, stripped,
 }
+
+// ## Outputs
 
 // Whatever the call, its outputs and then what's left pending are what was pending and then what
 // was fed. So no series of calls can lose, double or reorder a chord.
@@ -55,7 +83,8 @@ pub fn outputs_follow_the_rules(
   }
 }
 
-// `given` gets the modes that the change was given, each time that it's called.
+// A change from outside comes once, after the flush. `given` gets the modes that the change was
+// given, each time that it's called.
 fn change_follows_the_flush(
   edit keys: Dispatcher<Int, Int>,
   change: Change,
@@ -83,89 +112,6 @@ fn change_follows_the_flush(
   )
 }
 
-// Types some input with no pause, flushes, and returns the first output.
-fn first_output_of_typing(
-  take keys: Dispatcher<Int, Int>,
-  input: [List<Int>],
-) -> Output<Int, Int>? {
-  spec chords = input.map(symbols => Chord(symbols))
-  spec modes = old keys.modes
-  spec ignored = old keys.ignored
-
-  proved require keys.pending.is_empty()
-
-  claim if result is some(output) {
-    is_next_output(modes, stripped(chords, ignored), output.without(ignored))
-      and output.chords().is_prefix_of(chords)
-  } else {
-    input.is_empty()
-  }
-
-  for at, symbols in input {
-    invariant keys.pending == chords[..at] and (at == 0 or keys.fed_at() == 0s)
-
-    if first_output_of_feed(edit keys, symbols, 0s) is some(output) {
-      proof later_input_is_irrelevant(
-        modes,
-        ignored,
-        stripped(chords[..at + 1], ignored),
-        stripped(chords, ignored),
-        output.without(ignored),
-      )
-      return output
-    }
-  }
-
-  first_output_of_flush(edit keys)
-}
-
-// A chord that comes in time joins the pending input, and they wait if a binding could use more.
-fn first_output_of_feed(
-  edit keys: Dispatcher<Int, Int>,
-  symbols: [Int],
-  now: Duration,
-) -> Output<Int, Int>? {
-  spec input = old keys.pending + [Chord(symbols)]
-  spec seen = stripped(input, old keys.ignored)
-
-  proved require not keys.has_timed_out(now)
-
-  claim identical(keys.modes, old keys.modes) and keys.timeout == old keys.timeout
-  claim if result is some(output) {
-    is_next_output(keys.modes, seen, output.without(keys.ignored))
-      and output.chords().is_prefix_of(input)
-      and not can_continue(keys.modes, seen, keys.ignored)
-  } else {
-    keys.pending == input
-  }
-
-  claim keys.half_typed_timeout == old keys.half_typed_timeout
-  claim keys.pending.is_empty() or keys.deadline() == now + keys.timeout_for_pending()
-  claim keys.fed_at() == now
-
-  var first: Output<Int, Int>? = none
-  keys.feed(symbols, now, (output, edit _) => if first is none { first = output })
-  first
-}
-
-fn first_output_of_flush(edit keys: Dispatcher<Int, Int>) -> Output<Int, Int>? {
-  spec input = old keys.pending
-  spec ignored = old keys.ignored
-
-  claim identical(keys.modes, old keys.modes)
-  claim keys.pending.is_empty()
-  claim if result is some(output) {
-    is_next_output(keys.modes, stripped(input, ignored), output.without(ignored))
-      and output.chords().is_prefix_of(input)
-  } else {
-    keys.pending == input
-  }
-
-  var first: Output<Int, Int>? = none
-  keys.flush((output, edit _) => if first is none { first = output })
-  first
-}
-
 // After any chord, and whatever a handler does to the modes, the wait goes by what ending it would
 // do. So a command that's next to fire is never held up by the second timeout, and a chord that
 // would be handed back is never cut short by the first.
@@ -186,264 +132,7 @@ pub fn wait_suits_its_ending(
   (deadline, first_output_of_flush(edit keys))
 }
 
-// Once input can't continue, nothing that follows it would have changed its first output.
-proof fn later_input_is_irrelevant(
-  modes: Modes,
-  ignored: Set<Int>,
-  start: [Chord<Int>],
-  input: [Chord<Int>],
-  output: Output<Int, Int>,
-) {
-  require start.is_prefix_of(input),
-    not can_continue(modes, start, ignored),
-    is_next_output(modes, start, output)
-  require every chord in input {
-    every symbol in chord.symbols { not ignored.has(symbol) }
-  }
-
-  claim is_next_output(modes, input, output)
-
-  prove every layer, mode in modes {
-    every binding in mode.bindings {
-      if binding.extends(start) and binding.matches(input) { is_hidden(modes, layer, start) }
-    }
-  } by {
-    longer_match_is_hidden(modes, ignored, start, layer, binding)
-  }
-
-  prove every mode in modes {
-    every binding in mode.bindings {
-      if binding.matches(start) {
-        binding.matches(input)
-      } else {
-        binding.extends(start) or not binding.matches(input)
-      }
-    }
-  }
-
-  prove every layer, mode in modes {
-    every index, _ in mode.bindings {
-      if is_best_match(modes, layer, index, start) { is_best_match(modes, layer, index, input) }
-    }
-  }
-}
-
-// If input can't continue, then any longer binding that it starts is hidden by a match that it has.
-proof fn longer_match_is_hidden(
-  modes: Modes,
-  ignored: Set<Int>,
-  start: [Chord<Int>],
-  layer: Int,
-  longer: Binding<Int, Int>,
-) {
-  require not can_continue(modes, start, ignored), longer.extends(start)
-  require not longer.lists_any(ignored)
-  require every chord in start {
-    every symbol in chord.symbols { not ignored.has(symbol) }
-  }
-
-  require 0 <= layer < modes.size, modes[layer].bindings.has(longer)
-  decreases modes.size - layer
-
-  claim is_hidden(modes, layer, start)
-
-  // A higher binding would take the whole. It matches the start already, or is a longer one too.
-  whole = start + longer.steps[start.size..]
-  prove is_hidden(modes, layer, whole)  // Otherwise the input could continue.
-  prove every higher, mode in modes {
-    every binding in mode.bindings {
-      if higher > layer and binding.matches(whole) { is_hidden(modes, layer, start) }
-    }
-  } by {
-    if binding.extends(start) {
-      longer_match_is_hidden(modes, ignored, start, higher, binding)
-    }
-  }
-}
-
-// Whether no binding lists the symbol.
-pub spec fn is_spare(modes: Modes, spare: Int) -> Bool {
-  every mode in modes {
-    every binding in mode.bindings {
-      every step in binding.steps { not step.symbols.has(spare) }
-    }
-  }
-}
-
-// Whether the chord has just the step's symbols, and the spare one too if the step is open.
-pub spec fn types_step(chord: Chord<Int>, step: Chord<Int>, spare: Int) -> Bool {
-  if not step.is_open { return chord == step }
-  not chord.is_open and chord.symbols.has(spare) and every symbol: Int {
-    symbol == spare or chord.symbols.has(symbol) == step.symbols.has(symbol)
-  }
-}
-
-pub spec fn types_steps(input: [Chord<Int>], steps: [Chord<Int>], spare: Int) -> Bool {
-  input.size == steps.size and every at, chord in input { types_step(chord, steps[at], spare) }
-}
-
-// A binding that the report leaves out fires when it's typed, with a spare symbol in each open
-// step. For one that it names, the binding that it blames fires first. That's whatever is ignored,
-// so long as the binding isn't disabled.
-pub fn report_agrees_with_dispatch(
-  modes: Modes,
-  ignored: [Int],
-  layer: Size,
-  index: Size,
-  input: [List<Int>],
-  spare: Int,
-) -> ProofOnly<Bool> {
-  proved require layer < modes.size and index < modes[layer].bindings.size
-  proved require modes[layer].bindings[index].is_exact()
-    or (is_spare(modes, spare) and not ignored.has(spare))
-  proved require not modes[layer].bindings[index].lists_any(Set.of(ignored))
-  proved require types_steps(
-    input.map(symbols => Chord(symbols)),
-    modes[layer].bindings[index].steps,
-    spare,
-  )
-
-  claim result
-
-  typed = modes[layer].bindings[index]
-  chords = input.map(symbols => Chord(symbols))
-  report = shadows(modes)
-  shadow: read Shadow<Int, Int>? =
-    report.first_where(shadow => shadow.hidden.layer == layer and shadow.hidden.binding == typed)
-  expected = if shadow is some(found) { found.hidden_by.binding } else { typed }
-  proof wins_its_own_steps(modes[layer], index)
-  proof spare_acts_as_open(modes, typed, chords, spare, expected)
-  keys = Dispatcher(modes, 1s, ignored: ignored)
-  spec left_out = keys.ignored
-  output = first_output_of_typing(keys, input) else return proof_only(false)
-  proof nothing_is_stripped(typed, chords, spare, left_out)
-  proof only_the_winner_fires(modes, expected, chords, output)
-  proof_only(fires(output, expected, chords))
-}
-
-// Whether the output is the binding's command, with a chord of the input for each of its steps.
-pub spec fn fires(
-  output: Output<Int, Int>,
-  binding: Binding<Int, Int>,
-  input: [Chord<Int>],
-) -> Bool {
-  output is :fired(command, consumed)
-    and command == binding.command
-    and consumed.size == binding.steps.size
-    and consumed.is_prefix_of(input)
-}
-
-spec fn wins(modes: Modes, winner: Binding<Int, Int>, input: [Chord<Int>]) -> Bool {
-  any layer, mode in modes {
-    any index, binding in mode.bindings {
-      binding == winner and is_best_match(modes, layer, index, input)
-    }
-  }
-}
-
-// The rules leave no tie.
-proof fn only_the_winner_fires(
-  modes: Modes,
-  winner: Binding<Int, Int>,
-  input: [Chord<Int>],
-  output: Output<Int, Int>,
-) {
-  require wins(modes, winner, input), is_next_output(modes, input, output)
-
-  claim fires(output, winner, input)
-
-  prove every mode in modes {
-    every a in 0..mode.bindings.size {
-      every b in 0..mode.bindings.size { not (mode.outranks(a, b) and mode.outranks(b, a)) }
-    }
-  }
-}
-
-// The report tries a binding's own steps as input, and no binding can tell those from typed chords.
-proof fn spare_acts_as_open(
-  modes: Modes,
-  typed: Binding<Int, Int>,
-  input: [Chord<Int>],
-  spare: Int,
-  winner: Binding<Int, Int>,
-) {
-  require typed.is_exact() or is_spare(modes, spare)
-  require types_steps(input, typed.steps, spare), wins(modes, winner, typed.steps)
-
-  claim wins(modes, winner, input)
-
-  prove every mode in modes {
-    every binding in mode.bindings { binding.matches(input) == binding.matches(typed.steps) }
-  }
-}
-
-// Typing a binding that isn't disabled takes no ignored symbol.
-proof fn nothing_is_stripped(
-  typed: Binding<Int, Int>,
-  input: [Chord<Int>],
-  spare: Int,
-  ignored: Set<Int>,
-) {
-  require typed.is_exact() or not ignored.has(spare)
-  require types_steps(input, typed.steps, spare), not typed.lists_any(ignored)
-
-  claim stripped(input, ignored) == input
-
-  prove every chord in input {
-    every symbol in chord.symbols { not ignored.has(symbol) }
-  }
-}
-
-// No binding is hidden by another of its own mode.
-proof fn wins_its_own_steps(mode: Mode<Int, Int>, index: Size) {
-  require index < mode.bindings.size
-
-  claim mode.is_winner(index, mode.bindings[index].steps)
-
-  steps = mode.bindings[index].steps
-  prove every position, other in mode.bindings {
-    if position != index and other.matches(steps) { mode.outranks(index, position) }
-  } by {
-    prove every at, step in other.steps {
-      step == steps[at] or steps[at].is_stricter_than(step)
-    } by {
-      covering_step_is_looser(step, steps[at])
-    }
-
-    prove other.steps != steps
-    prove other.steps.size < steps.size or is_stricter(steps, other.steps)
-  }
-}
-
-proof fn covering_step_is_looser(cover: Chord<Int>, step: Chord<Int>) {
-  require cover.matches(step)
-
-  claim cover == step or step.is_stricter_than(cover)
-
-  if cover.is_open and step.is_open {
-    pigeonhole(cover.symbols, symbol => symbol, step.symbols)
-    if cover.symbols.size == step.symbols.size {
-      same_members_sorted(cover.symbols, step.symbols, (x, y) => x < y)
-    }
-  }
-}
-
-// Whatever the input, the binding that `is_next_output` picks isn't in the report.
-pub proof fn hidden_never_fires(modes: Modes, layer: Size, index: Size, input: [Chord<Int>]) {
-  require is_best_match(modes, layer, index, input)
-
-  claim not is_reported(shadows(modes), layer, modes[layer].bindings[index])
-}
-
-// Whatever the input, a disabled binding doesn't match it, and so never fires.
-pub fn disabled_never_matches(keys: Dispatcher<Int, Int>, input: [Chord<Int>]) -> ProofOnly<Bool> {
-  spec seen = stripped(input, keys.ignored)
-
-  claim result
-
-  disabled = keys.disabled_bindings()
-  proof_only(every found in disabled { not found.binding.matches(seen) })
-}
+// ## Matching
 
 // Whatever the input, a command gets the chords as they were fed, one for each step of a binding of
 // its own. Each has all that its step lists, and only has more if the step is open.
@@ -527,6 +216,99 @@ pub spec fn differ_only_in(symbols: Set<Int>, a: Chord<Int>, b: Chord<Int>) -> B
     symbols.has(symbol) or a.symbols.has(symbol) == b.symbols.has(symbol)
   }
 }
+
+// ## The report
+
+// Whatever the input, the binding that `is_next_output` picks isn't in the report.
+pub proof fn hidden_never_fires(modes: Modes, layer: Size, index: Size, input: [Chord<Int>]) {
+  require is_best_match(modes, layer, index, input)
+
+  claim not is_reported(shadows(modes), layer, modes[layer].bindings[index])
+}
+
+// Whatever the input, a disabled binding doesn't match it, and so never fires.
+pub fn disabled_never_matches(keys: Dispatcher<Int, Int>, input: [Chord<Int>]) -> ProofOnly<Bool> {
+  spec seen = stripped(input, keys.ignored)
+
+  claim result
+
+  disabled = keys.disabled_bindings()
+  proof_only(every found in disabled { not found.binding.matches(seen) })
+}
+
+// A binding that the report leaves out fires when it's typed, with a spare symbol in each open
+// step. For one that it names, the binding that it blames fires first. That's whatever is ignored,
+// so long as the binding isn't disabled.
+pub fn report_agrees_with_dispatch(
+  modes: Modes,
+  ignored: [Int],
+  layer: Size,
+  index: Size,
+  input: [List<Int>],
+  spare: Int,
+) -> ProofOnly<Bool> {
+  proved require layer < modes.size and index < modes[layer].bindings.size
+  proved require modes[layer].bindings[index].is_exact()
+    or (is_spare(modes, spare) and not ignored.has(spare))
+  proved require not modes[layer].bindings[index].lists_any(Set.of(ignored))
+  proved require types_steps(
+    input.map(symbols => Chord(symbols)),
+    modes[layer].bindings[index].steps,
+    spare,
+  )
+
+  claim result
+
+  typed = modes[layer].bindings[index]
+  chords = input.map(symbols => Chord(symbols))
+  report = shadows(modes)
+  shadow: read Shadow<Int, Int>? =
+    report.first_where(shadow => shadow.hidden.layer == layer and shadow.hidden.binding == typed)
+  expected = if shadow is some(found) { found.hidden_by.binding } else { typed }
+  proof wins_its_own_steps(modes[layer], index)
+  proof spare_acts_as_open(modes, typed, chords, spare, expected)
+  keys = Dispatcher(modes, 1s, ignored: ignored)
+  spec left_out = keys.ignored
+  output = first_output_of_typing(keys, input) else return proof_only(false)
+  proof nothing_is_stripped(typed, chords, spare, left_out)
+  proof only_the_winner_fires(modes, expected, chords, output)
+  proof_only(fires(output, expected, chords))
+}
+
+// Whether no binding lists the symbol.
+pub spec fn is_spare(modes: Modes, spare: Int) -> Bool {
+  every mode in modes {
+    every binding in mode.bindings {
+      every step in binding.steps { not step.symbols.has(spare) }
+    }
+  }
+}
+
+pub spec fn types_steps(input: [Chord<Int>], steps: [Chord<Int>], spare: Int) -> Bool {
+  input.size == steps.size and every at, chord in input { types_step(chord, steps[at], spare) }
+}
+
+// Whether the chord has just the step's symbols, and the spare one too if the step is open.
+pub spec fn types_step(chord: Chord<Int>, step: Chord<Int>, spare: Int) -> Bool {
+  if not step.is_open { return chord == step }
+  not chord.is_open and chord.symbols.has(spare) and every symbol: Int {
+    symbol == spare or chord.symbols.has(symbol) == step.symbols.has(symbol)
+  }
+}
+
+// Whether the output is the binding's command, with a chord of the input for each of its steps.
+pub spec fn fires(
+  output: Output<Int, Int>,
+  binding: Binding<Int, Int>,
+  input: [Chord<Int>],
+) -> Bool {
+  output is :fired(command, consumed)
+    and command == binding.command
+    and consumed.size == binding.steps.size
+    and consumed.is_prefix_of(input)
+}
+
+// ## Chords and modes
 
 // Neither order nor repeats matter to a chord, and nothing else is ignored.
 pub proof fn chords_are_sets(a: [Int], b: [Int]) {
