@@ -4,9 +4,13 @@ import ./helpers { Keys, flushed, mode_of, shown, ticked, typed }
 
 // Has g and then Ctrl+X pending, until 600ms.
 fn after_g_and_ctrl_x(half_typed_timeout: Timeout? = 5s) -> Keys {
-  var keys = Dispatcher([mode_of("m", ["g", "^x ^s", "^s", "g ^x h"])], 500ms, half_typed_timeout)
+  var keys = Dispatcher(
+    [mode_of("m", ["g", "ctrl+x ctrl+s", "ctrl+s", "g ctrl+x h"])],
+    500ms,
+    half_typed_timeout,
+  )
   expect typed(edit keys, "g", 0ms) == ""
-  expect typed(edit keys, "^x", 100ms) == ""
+  expect typed(edit keys, "ctrl+x", 100ms) == ""
   expect keys.deadline() == 600ms
   keys
 }
@@ -14,9 +18,9 @@ fn after_g_and_ctrl_x(half_typed_timeout: Timeout? = 5s) -> Keys {
 test "half-typed input gets its own timeout, after the command before it fires" {
   var keys = after_g_and_ctrl_x()
   expect ticked(edit keys, 600ms) == "m(g)"
-  expect "{keys.pending}" == "[^+x]"
+  expect "{keys.pending}" == "[ctrl+x]"
   expect keys.deadline() == 5.1s
-  expect typed(edit keys, "^s", 1s) == "m(^x ^s)"
+  expect typed(edit keys, "ctrl+s", 1s) == "m(ctrl+x ctrl+s)"
 }
 
 fn with_no_tick(chord: Str, now: Duration) -> Text {
@@ -25,26 +29,26 @@ fn with_no_tick(chord: Str, now: Duration) -> Text {
 }
 
 test with_no_tick {
-  "^s", 1s         => "m(g) m(^x ^s)"
-  "^s", 5.1s - 1us => "m(g) m(^x ^s)"
-  "^s", 5.1s       => "m(g) ^+x m(^s)"
-  "h", 600ms       => "m(g) ^+x h"
+  "ctrl+s", 1s         => "m(g) m(ctrl+x ctrl+s)"
+  "ctrl+s", 5.1s - 1us => "m(g) m(ctrl+x ctrl+s)"
+  "ctrl+s", 5.1s       => "m(g) ctrl+x m(ctrl+s)"
+  "h", 600ms           => "m(g) ctrl+x h"
 }
 
 test "a flush or a change from outside still resolves everything" {
   var keys = after_g_and_ctrl_x(), log = List<Text>()
-  expect flushed(edit keys) == "m(g) ^+x"
+  expect flushed(edit keys) == "m(g) ctrl+x"
   expect keys.pending.is_empty()
 
   keys = after_g_and_ctrl_x()
   keys.change_modes((edit _) => {}, (output, edit _) => log.push(shown(output)))
-  expect log == ["m(g)", "^+x"]
+  expect log == ["m(g)", "ctrl+x"]
   expect keys.pending.is_empty()
 }
 
 test "with no second timeout, a deadline resolves everything" {
   var keys = after_g_and_ctrl_x(half_typed_timeout: none)
-  expect ticked(edit keys, 600ms) == "m(g) ^+x"
+  expect ticked(edit keys, 600ms) == "m(g) ctrl+x"
   expect keys.pending.is_empty()
 }
 
@@ -52,10 +56,10 @@ test "what a deadline leaves is judged in the modes that the handler leaves" {
   var keys = after_g_and_ctrl_x(), log = List<Text>()
   keys.tick(600ms, (output, edit modes) => {
     log.push(shown(output))
-    if output is :fired("m(g)", _) { modes.push(mode_of("top", ["^x", "^x k"])) }
+    if output is :fired("m(g)", _) { modes.push(mode_of("top", ["ctrl+x", "ctrl+x k"])) }
   })
 
-  expect log == ["m(g)", "top(^x)"]
+  expect log == ["m(g)", "top(ctrl+x)"]
   expect keys.pending.is_empty()
 }
 

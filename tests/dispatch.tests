@@ -9,8 +9,8 @@ fn in_one_mode(sequences: [Str], input: Str) -> Text {
 
 test in_one_mode {
   // A chord matches only the very same set.
-  ["^s"], "s^"                       => "m(^s)|"
-  ["^s"], "s ^ ^st"                  => "s ^ ^+s+t|"
+  ["ctrl+s"], "s+ctrl"               => "m(ctrl+s)|"
+  ["ctrl+s"], "s ctrl ctrl+s+t"      => "s ctrl ctrl+s+t|"
 
   // A binding that begins a longer one waits.
   ["g", "g g"], "g"                  => "|m(g)"
@@ -47,17 +47,17 @@ test in_two_modes {
 }
 
 test "with no modes, everything is handed back" {
-  var keys = Dispatcher<Char, Text>([], 1s)
+  var keys = Dispatcher<Text, Text>([], 1s)
   expect typed(edit keys, "a b") == "a b"
 }
 
 test "a command comes with the chords that it consumed, and the rest stay pending" {
   var keys = Dispatcher([mode_of("m", ["a", "a b", "c d"])], 1s)
-  var outputs = List<Output<Char, Text>>()
-  for key in ['a', 'c'] {
+  var outputs = List<Output<Text, Text>>()
+  for key in ["a", "c"] {
     keys.feed([key], 0s, (output, edit _) => outputs.push(output))
   }
 
-  expect outputs == [:fired("m(a)", [Chord<Char>(['a'])])]
-  expect keys.pending == [Chord<Char>(['c'])]
+  expect outputs == [:fired("m(a)", [Chord<Text>(["a"])])]
+  expect keys.pending == [Chord<Text>(["c"])]
 }

@@ -8,39 +8,39 @@ fn keys_with(sequences: [Str], half_typed_timeout: Timeout = 5s) -> Keys {
 }
 
 test "a slow shortcut still fires" {
-  var keys = keys_with(["^x ^s", "^s"])
-  expect typed(edit keys, "^x", 0s) == ""
+  var keys = keys_with(["ctrl+x ctrl+s", "ctrl+s"])
+  expect typed(edit keys, "ctrl+x", 0s) == ""
   expect keys.deadline() == 5s
   expect ticked(edit keys, 600ms) == ""
-  expect typed(edit keys, "^s", 600ms) == "m(^x ^s)"
+  expect typed(edit keys, "ctrl+s", 600ms) == "m(ctrl+x ctrl+s)"
 }
 
 test "with no second timeout, half-typed input has the first" {
-  var keys = Dispatcher([mode_of("m", ["^x ^s", "^s"])], 500ms)
-  expect typed(edit keys, "^x", 0s) == ""
+  var keys = Dispatcher([mode_of("m", ["ctrl+x ctrl+s", "ctrl+s"])], 500ms)
+  expect typed(edit keys, "ctrl+x", 0s) == ""
   expect keys.deadline() == 500ms
-  expect ticked(edit keys, 600ms) == "^+x"
-  expect typed(edit keys, "^s", 600ms) == "m(^s)"
+  expect ticked(edit keys, 600ms) == "ctrl+x"
+  expect typed(edit keys, "ctrl+s", 600ms) == "m(ctrl+s)"
 }
 
 fn second_step_at(now: Duration, half_typed_timeout: Timeout) -> Text {
-  var keys = keys_with(["^x ^s", "^s"], half_typed_timeout)
-  expect typed(edit keys, "^x", 0s) == ""
+  var keys = keys_with(["ctrl+x ctrl+s", "ctrl+s"], half_typed_timeout)
+  expect typed(edit keys, "ctrl+x", 0s) == ""
   expect keys.deadline() == half_typed_timeout
-  typed(edit keys, "^s", now)
+  typed(edit keys, "ctrl+s", now)
 }
 
 const longest_timeout = Duration.from_ms(Int.max_value())
 
 test second_step_at {
   // A chord exactly at the deadline is late.
-  5s - 1us, 5s         => "m(^x ^s)"
-  5s, 5s               => "^+x m(^s)"
+  5s - 1us, 5s         => "m(ctrl+x ctrl+s)"
+  5s, 5s               => "ctrl+x m(ctrl+s)"
 
   // The second timeout may be forever, or shorter than the first.
-  24h, longest_timeout => "m(^x ^s)"
-  99ms, 100ms          => "m(^x ^s)"
-  100ms, 100ms         => "^+x m(^s)"
+  24h, longest_timeout => "m(ctrl+x ctrl+s)"
+  99ms, 100ms          => "m(ctrl+x ctrl+s)"
+  100ms, 100ms         => "ctrl+x m(ctrl+s)"
 }
 
 test "the deadline comes closer once the input is a binding" {
@@ -73,7 +73,7 @@ test "what a command leaves pending may be half typed" {
 test "the timeout goes by the modes that a handler leaves" {
   var keys = keys_with(["g", "g g", "x s"]), log = List<Text>()
   expect typed(edit keys, "g", 0s) == ""
-  keys.feed(['x'], 100ms, (output, edit modes) => {
+  keys.feed(["x"], 100ms, (output, edit modes) => {
     log.push(shown(output))
     modes.push(mode_of("top", ["x", "x y"]))
   })
@@ -106,6 +106,6 @@ test "a second timeout that isn't above zero panics" {
   wait = each(0s, -1s)
   sim.allow_panics(1)
   expect tasks.isolated(
-    () => Dispatcher<Char, Text>([], 1s, half_typed_timeout: wait)
+    () => Dispatcher<Text, Text>([], 1s, half_typed_timeout: wait)
   ) fails tasks.StopReport { .. }
 }

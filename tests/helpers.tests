@@ -1,37 +1,48 @@
-// A short way to write bindings, input and output. Spaces separate steps and each character is a
-// symbol, so "^x s" is the chord of ^ and x, and then s. A command is its mode's name and its
-// steps. In a binding, a step that ends in "..." is open.
+// A short way to write bindings, input and output. Chords are written as they print, so
+// "ctrl+x () f+..." is the chord of ctrl and x, the empty chord, and an open step that lists f.
+//
+// The binding "g g = top" has the command "top". With no "=", a command is its mode's name and its
+// steps, as in "m(g g)".
 import chords { Chord, Dispatcher, Mode, Output }
 
-pub type Keys = Dispatcher<Char, Text>
+pub type Keys = Dispatcher<Text, Text>
 
-pub fn steps_of(text: Str) -> List<List<Char>> { text.words().map(word => word.char_list()) }
+// They stay in the order that they're written.
+pub fn symbols_in(step: Str) -> List<Text> {
+  step.split('+').filter(part => part != "..." and part != "()").map(part => "{part}")
+}
 
-pub fn mode_of(name: Str, sequences: [Str]) -> Mode<Char, Text> {
-  var mode = Mode<Char, Text>(name)
-  for sequence in sequences {
-    mode.bind_steps(sequence.words().map(step_of), "{name}({sequence})")
+fn step_of(text: Str) -> Chord<Text> {
+  if text.ends_with("...") { Chord.open(symbols_in(text)) } else { Chord(symbols_in(text)) }
+}
+
+pub fn mode_of(name: Str, bindings: [Str]) -> Mode<Text, Text> {
+  var mode = Mode<Text, Text>(name)
+  for binding in bindings {
+    (steps, command) = binding.cut_text(" = ")
+    mode.bind_steps(steps.words().map(step_of), command else "{name}({steps})")
   }
 
   mode
 }
 
-fn step_of(word: Str) -> Chord<Char> {
-  listed = word.strip_suffix("...") else return Chord(word.char_list())
-  Chord.open(listed.char_list())
-}
-
-pub fn shown(output: Output<Char, Text>) -> Text {
+// A command is followed by the chords that it fired on, as in "top[g+num, g]", unless its own text
+// already spells just those chords.
+pub fn shown(output: Output<Text, Text>) -> Text {
   match output {
-    :fired(command, _) => command
+    :fired(command, consumed) => {
+      spelled = consumed.map(chord => "{chord}").join(" ")
+      if command.ends_with("({spelled})") { command } else { "{command}{consumed}" }
+    }
     :unused(chord) => "{chord}"
   }
 }
 
-pub fn typed(edit keys: Keys, text: Str, now: Duration = 0s) -> Text {
+// Each of these makes its calls, and returns their outputs.
+pub fn typed(edit keys: Keys, input: Str, now: Duration = 0s) -> Text {
   var outputs = List<Text>()
-  for symbols in steps_of(text) {
-    keys.feed(symbols, now, (output, edit _) => outputs.push(shown(output)))
+  for chord in input.words() {
+    keys.feed(symbols_in(chord), now, (output, edit _) => outputs.push(shown(output)))
   }
 
   outputs.join(" ")

@@ -1,12 +1,12 @@
 import chords { Dispatcher, Mode, Output }
-import ./helpers { mode_of, shown, steps_of, typed }
+import ./helpers { mode_of, shown, symbols_in, typed }
 
-fn normal_mode() -> Mode<Char, Text> { mode_of("normal", ["i", "i w w", "x"]) }
+fn normal_mode() -> Mode<Text, Text> { mode_of("normal", ["i", "i w w", "x"]) }
 
-fn insert_mode() -> Mode<Char, Text> { mode_of("insert", ["q", "w x"]) }
+fn insert_mode() -> Mode<Text, Text> { mode_of("insert", ["q", "w x"]) }
 
 // Records an output. `i` switches to insert mode, and `q` switches back.
-fn handle(edit log: List<Text>, output: Output<Char, Text>, edit modes: List<Mode<Char, Text>>) {
+fn handle(edit log: List<Text>, output: Output<Text, Text>, edit modes: List<Mode<Text, Text>>) {
   log.push(shown(output))
   if output is :fired("normal(i)", _) { modes = [insert_mode()] }
   if output is :fired("insert(q)", _) { modes = [normal_mode()] }
@@ -14,8 +14,8 @@ fn handle(edit log: List<Text>, output: Output<Char, Text>, edit modes: List<Mod
 
 fn edited(input: Str) -> Text {
   var keys = Dispatcher([normal_mode()], 1s), log = List<Text>()
-  for symbols in steps_of(input) {
-    keys.feed(symbols, 0s, (output, edit modes) => handle(edit log, output, edit modes))
+  for chord in input.words() {
+    keys.feed(symbols_in(chord), 0s, (output, edit modes) => handle(edit log, output, edit modes))
   }
 
   "{log.join(" ")}, pending {keys.pending}"
@@ -33,7 +33,7 @@ test edited {
 test "a command that fires by timeout changes the modes for the step that came late" {
   var keys = Dispatcher([normal_mode()], 1s), log = List<Text>()
   expect typed(edit keys, "i") == ""
-  keys.feed(['x'], 1s, (output, edit modes) => handle(edit log, output, edit modes))
+  keys.feed(["x"], 1s, (output, edit modes) => handle(edit log, output, edit modes))
   expect log == ["normal(i)", "x"]
 }
 
@@ -47,7 +47,7 @@ test "a command's change of modes reaches all the input behind it, however the w
     :flush => keys.flush((output, edit modes) => handle(edit log, output, edit modes))
     :tick => keys.tick(1s, (output, edit modes) => handle(edit log, output, edit modes))
     :late_chord => {
-      keys.feed(['i'], 1s, (output, edit modes) => handle(edit log, output, edit modes))
+      keys.feed(["i"], 1s, (output, edit modes) => handle(edit log, output, edit modes))
       expect keys.pending.size == 1
     }
     :change_from_outside => keys.change_modes(
@@ -61,8 +61,8 @@ test "a command's change of modes reaches all the input behind it, however the w
 
 test "a chord that's handed back can change the modes too" {
   var keys = Dispatcher([mode_of("menu", ["a w z"])], 1s), log = List<Text>()
-  for symbols in steps_of("a w x") {
-    keys.feed(symbols, 0s, (output, edit modes) => {
+  for chord in "a w x".words() {
+    keys.feed(symbols_in(chord), 0s, (output, edit modes) => {
       log.push(shown(output))
       if output is :unused(_) { modes = [insert_mode()] }
     })
@@ -103,7 +103,7 @@ test "a change that fails loses no input" {
   var keys = Dispatcher([normal_mode()], 1s), log = List<Text>()
   expect typed(edit keys, "i w") == ""
   expect keys.change_modes(
-    (edit modes) => modes[0].bind([['x']], "again"),
+    (edit modes) => modes[0].bind([["x"]], "again"),
     (output, edit _) => log.push(shown(output)),
   ) fails :already_bound
 
@@ -115,7 +115,7 @@ test "a change that fails keeps the edits that it had made" {
   expect keys.change_modes(
     (edit modes) => {
       modes.push(insert_mode())
-      modes[0].bind([['x']], "again")
+      modes[0].bind([["x"]], "again")
     },
     (_, edit _) => panic("nothing was pending"),
   ) fails :already_bound
@@ -123,7 +123,7 @@ test "a change that fails keeps the edits that it had made" {
   expect keys.modes.map(mode => mode.name) == ["normal", "insert"]
 }
 
-fn close_dialog(edit modes: List<Mode<Char, Text>>) { modes.retain(mode => mode.name != "dialog") }
+fn close_dialog(edit modes: List<Mode<Text, Text>>) { modes.retain(mode => mode.name != "dialog") }
 
 test "removing a dialog by its name keeps the base mode, even if its handler closes it first" {
   (input, outputs) = each(("", ""), ("e", "dialog(e)"))

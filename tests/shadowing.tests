@@ -10,28 +10,28 @@ fn report(low: [Str], middle: [Str], top: [Str]) -> Text {
 
 test report {
   // The same sequence, or the start of it, hides a binding below.
-  ["^s", "q"], [], ["s^"]                           => "low(^s) by top(s^)"
-  ["g g", "g t"], ["g"], []                         => "low(g g) by middle(g), low(g t) by middle(g)"
+  ["ctrl+s", "q"], [], ["s+ctrl"]                             => "low(ctrl+s) by top(s+ctrl)"
+  ["g g", "g t"], ["g"], []                                   => "low(g g) by middle(g), low(g t) by middle(g)"
 
   // These can all fire.
-  ["g", "g g"], [], []                              => ""
-  ["g"], ["g g"], ["g g g"]                         => ""
-  ["x a"], ["x b"], ["x c"]                         => ""
-  ["^s"], ["s"], ["^"]                              => ""
+  ["g", "g g"], [], []                                        => ""
+  ["g"], ["g g"], ["g g g"]                                   => ""
+  ["x a"], ["x b"], ["x c"]                                   => ""
+  ["ctrl+s"], ["s"], ["ctrl"]                                 => ""
 
   // The blame goes to the binding that really fires, and never to one that's hidden itself.
-  ["a b c"], ["a b"], ["a"]                         => "low(a b c) by top(a), middle(a b) by top(a)"
-  ["a b c"], ["a"], ["a b"]                         => "low(a b c) by top(a b)"
-  ["a b c"], [], ["a", "a b", "a b c d"]            => "low(a b c) by top(a b)"
+  ["a b c"], ["a b"], ["a"]                                   => "low(a b c) by top(a), middle(a b) by top(a)"
+  ["a b c"], ["a"], ["a b"]                                   => "low(a b c) by top(a b)"
+  ["a b c"], [], ["a", "a b", "a b c d"]                      => "low(a b c) by top(a b)"
 
   // An open step hides any step that lists its symbols, but no exact steps hide an open one.
-  ["ab", "ab... c", "b...", "..."], [], ["a..."]    => "low(ab) by top(a...), low(ab... c) by top(a...)"
-  ["a..."], ["ab..."], ["a", "ab", "a... ..."]      => ""
+  ["a+b", "a+b+... c", "b+...", "..."], [], ["a+..."]         => "low(a+b) by top(a+...), low(a+b+... c) by top(a+...)"
+  ["a+..."], ["a+b+..."], ["a", "a+b", "a+... ..."]           => ""
 
   // Of those that hide all of it, the blame goes to the highest, longest, strictest and first.
-  ["a b"], ["a b"], ["..."]                         => "low(a b) by top(...), middle(a b) by top(...)"
-  ["a b"], [], ["a", "... ..."]                     => "low(a b) by top(... ...)"
-  ["abc..."], [], ["a...", "bc...", "ab...", "abc"] => "low(abc...) by top(bc...)"
+  ["a b"], ["a b"], ["..."]                                   => "low(a b) by top(...), middle(a b) by top(...)"
+  ["a b"], [], ["a", "... ..."]                               => "low(a b) by top(... ...)"
+  ["a+b+c+..."], [], ["a+...", "b+c+...", "a+b+...", "a+b+c"] => "low(a+b+c+...) by top(b+c+...)"
 }
 
 test "a mode that's stacked twice hides its own lower copy" {
@@ -41,8 +41,9 @@ test "a mode that's stacked twice hides its own lower copy" {
 }
 
 test "a shadow prints as a sentence" {
-  found = shadows([mode_of("base", ["^x s"]), mode_of("cua", ["^x"])])
-  expect "{found[0]}" == "^+x s (base(^x s), in base) is hidden by ^+x (cua(^x), in cua)"
+  found = shadows([mode_of("base", ["ctrl+x s"]), mode_of("cua", ["ctrl+x"])])
+  expect "{found[0]}"
+    == "ctrl+x s (base(ctrl+x s), in base) is hidden by ctrl+x (cua(ctrl+x), in cua)"
 }
 
 // The printed report for a mode named base, below one named top.
@@ -131,7 +132,7 @@ test "a binding isn't reported until it loses all of its inputs" {
 }
 
 test "the report says which steps are open" {
-  found = shadows([mode_of("base", ["a... b"]), mode_of("top", ["... b..."])])
+  found = shadows([mode_of("base", ["a+... b"]), mode_of("top", ["... b+..."])])
   expect found[0].hidden.binding.steps.map(step => step.is_open) == [true, false]
   expect found[0].hidden_by.binding.steps.map(step => step.is_open) == [true, true]
 }
