@@ -1,14 +1,10 @@
 // What becomes of the input that's left once a deadline has given the first output.
-import chords { Dispatcher, Timeout }
-import ./helpers { Keys, flushed, mode_of, shown, ticked, typed }
+import chords { Timeout }
+import ./helpers { Keys, flushed, interrupted, keys_with, mode_of, shown, ticked, typed }
 
 // Has g and then Ctrl+X pending, until 600ms.
 fn after_g_and_ctrl_x(half_typed_timeout: Timeout? = 5s) -> Keys {
-  var keys = Dispatcher(
-    [mode_of("m", ["g", "ctrl+x ctrl+s", "ctrl+s", "g ctrl+x h"])],
-    500ms,
-    half_typed_timeout,
-  )
+  var keys = keys_with(["g", "ctrl+x ctrl+s", "ctrl+s", "g ctrl+x h"], 500ms, half_typed_timeout)
   expect typed(edit keys, "g", 0ms) == ""
   expect typed(edit keys, "ctrl+x", 100ms) == ""
   expect keys.deadline() == 600ms
@@ -36,13 +32,12 @@ test with_no_tick {
 }
 
 test "a flush or a change from outside still resolves everything" {
-  var keys = after_g_and_ctrl_x(), log = List<Text>()
+  var keys = after_g_and_ctrl_x()
   expect flushed(edit keys) == "m(g) ctrl+x"
   expect keys.pending.is_empty()
 
   keys = after_g_and_ctrl_x()
-  keys.change_modes((edit _) => {}, (output, edit _) => log.push(shown(output)))
-  expect log == ["m(g)", "ctrl+x"]
+  expect interrupted(edit keys) == "m(g) ctrl+x"
   expect keys.pending.is_empty()
 }
 
@@ -64,7 +59,7 @@ test "what a deadline leaves is judged in the modes that the handler leaves" {
 }
 
 test "a command isn't cut short by a shorter second timeout" {
-  var keys = Dispatcher([mode_of("m", ["a b c", "b", "b d"])], 500ms, 100ms)
+  var keys = keys_with(["a b c", "b", "b d"], half_typed_timeout: 100ms)
   expect typed(edit keys, "a", 0ms) == ""
   expect typed(edit keys, "b", 10ms) == ""
   expect ticked(edit keys, 110ms) == "a"
@@ -74,7 +69,7 @@ test "a command isn't cut short by a shorter second timeout" {
 }
 
 test "a deadline goes on past input that can't grow, to input that can" {
-  var keys = Dispatcher([mode_of("m", ["g", "g a x h", "x s"])], 500ms, 5s)
+  var keys = keys_with(["g", "g a x h", "x s"])
   expect typed(edit keys, "g a x") == ""
   expect ticked(edit keys, 500ms) == "m(g) a"
   expect keys.deadline() == 5s

@@ -46,6 +46,28 @@ test in_two_modes {
   ["g"], ["g g"], "g g g x"      => "upper(g g) lower(g) x|"
 }
 
+// Where open steps let several bindings match the same input.
+test in_two_modes {
+  // The longer binding wins, however loose it is.
+  ["a+... b", "a b+...", "... ... c"], [], "a b c" => "lower(... ... c)[a, b, c]|"
+  ["a+... b", "a b+...", "... ... c"], [], "a+x b" => "|lower(a+... b)[a+x, b]"
+
+  // The first step at which either is stricter decides, and not the total or the order of binding.
+  ["a+... ...", "b+... c"], [], "a+b c"            => "lower(b+... c)[a+b, c]|"
+  ["... b c", "a+... ... ..."], [], "a b c"        => "lower(a+... ... ...)[a, b, c]|"
+  ["b+... c", "a+... c"], [], "a+b c"              => "lower(b+... c)[a+b, c]|"
+
+  // An exact step wins even against an open one that lists as much.
+  ["a+b+...", "a+b"], [], "a+b a+b+c"              => "lower(a+b) lower(a+b+...)[a+b+c]|"
+
+  // The higher mode wins, however loose it is.
+  ["a", "a b"], ["..."], "a b"                     => "upper(...)[a] upper(...)[b]|"
+
+  // A lower binding isn't waited for on the input that it loses, but is on the rest.
+  ["a+... b"], ["a"], "a"                          => "upper(a)|"
+  ["a+... b"], ["a"], "a+x b"                      => "lower(a+... b)[a+x, b]|"
+}
+
 test "with no modes, everything is handed back" {
   var keys = Dispatcher<Text, Text>([], 1s)
   expect typed(edit keys, "a b") == "a b"

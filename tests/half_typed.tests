@@ -1,10 +1,8 @@
 import chords { Dispatcher, Timeout }
 import sim
 import tasks
-import ./helpers { Keys, flushed, mode_of, shown, ticked, typed }
-
-fn keys_with(sequences: [Str], half_typed_timeout: Timeout = 5s) -> Keys {
-  Dispatcher([mode_of("m", sequences)], 500ms, half_typed_timeout)
+import ./helpers {
+  flushed, interrupted, keys_with, largest_duration, mode_of, shown, ticked, typed,
 }
 
 test "a slow shortcut still fires" {
@@ -24,23 +22,21 @@ test "with no second timeout, half-typed input has the first" {
 }
 
 fn second_step_at(now: Duration, half_typed_timeout: Timeout) -> Text {
-  var keys = keys_with(["ctrl+x ctrl+s", "ctrl+s"], half_typed_timeout)
+  var keys = keys_with(["ctrl+x ctrl+s", "ctrl+s"], 500ms, half_typed_timeout)
   expect typed(edit keys, "ctrl+x", 0s) == ""
   expect keys.deadline() == half_typed_timeout
   typed(edit keys, "ctrl+s", now)
 }
 
-const longest_timeout = Duration.from_ms(Int.max_value())
-
 test second_step_at {
   // A chord exactly at the deadline is late.
-  5s - 1us, 5s         => "m(ctrl+x ctrl+s)"
-  5s, 5s               => "ctrl+x m(ctrl+s)"
+  5s - 1us, 5s          => "m(ctrl+x ctrl+s)"
+  5s, 5s                => "ctrl+x m(ctrl+s)"
 
   // The second timeout may be forever, or shorter than the first.
-  24h, longest_timeout => "m(ctrl+x ctrl+s)"
-  99ms, 100ms          => "m(ctrl+x ctrl+s)"
-  100ms, 100ms         => "ctrl+x m(ctrl+s)"
+  24h, largest_duration => "m(ctrl+x ctrl+s)"
+  99ms, 100ms           => "m(ctrl+x ctrl+s)"
+  100ms, 100ms          => "ctrl+x m(ctrl+s)"
 }
 
 test "the deadline comes closer once the input is a binding" {
@@ -91,14 +87,13 @@ test "a binding in the middle of half-typed input waits with it, and times out w
 }
 
 test "a flush or a change from outside ends even an endless wait" {
-  var keys = keys_with(["a b"], longest_timeout), log = List<Text>()
+  var keys = keys_with(["a b"], half_typed_timeout: largest_duration)
   expect typed(edit keys, "a", 1h) == ""
-  expect keys.deadline() == longest_timeout
+  expect keys.deadline() == largest_duration
   expect flushed(edit keys) == "a"
 
   expect typed(edit keys, "a", 2h) == ""
-  keys.change_modes((edit _) => {}, (output, edit _) => log.push(shown(output)))
-  expect log == ["a"]
+  expect interrupted(edit keys) == "a"
   expect keys.deadline() is none
 }
 

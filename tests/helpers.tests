@@ -3,9 +3,13 @@
 //
 // The binding "g g = top" has the command "top". With no "=", a command is its mode's name and its
 // steps, as in "m(g g)".
-import chords { Chord, Dispatcher, Mode, Output }
+import chords { Chord, Dispatcher, Mode, Output, Timeout }
 
 pub type Keys = Dispatcher<Text, Text>
+
+pub const largest_duration = Duration.from_ms(Int.max_value())
+
+pub const locks: List<Text> = ["caps", "num"]
 
 // They stay in the order that they're written.
 pub fn symbols_in(step: Str) -> List<Text> {
@@ -24,6 +28,16 @@ pub fn mode_of(name: Str, bindings: [Str]) -> Mode<Text, Text> {
   }
 
   mode
+}
+
+// A dispatcher with one mode, named m.
+pub fn keys_with(
+  bindings: [Str],
+  timeout: Timeout = 500ms,
+  half_typed_timeout: Timeout? = 5s,
+  ignored: [Text] = [],
+) -> Keys {
+  Dispatcher([mode_of("m", bindings)], timeout, half_typed_timeout, ignored)
 }
 
 // A command is followed by the chords that it fired on, as in "top[g+num, g]", unless its own text
@@ -57,5 +71,12 @@ pub fn ticked(edit keys: Keys, now: Duration) -> Text {
 pub fn flushed(edit keys: Keys) -> Text {
   var outputs = List<Text>()
   keys.flush((output, edit _) => outputs.push(shown(output)))
+  outputs.join(" ")
+}
+
+// A change of modes from outside, which changes nothing.
+pub fn interrupted(edit keys: Keys) -> Text {
+  var outputs = List<Text>()
+  keys.change_modes((edit _) => {}, (output, edit _) => outputs.push(shown(output)))
   outputs.join(" ")
 }

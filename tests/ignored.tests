@@ -1,15 +1,9 @@
 import chords { Dispatcher, Mode }
-import ./helpers { Keys, mode_of, shown, ticked, typed }
-
-const locks: List<Text> = ["caps", "num"]
-
-fn keys_with(bindings: [Str], ignored: [Text] = locks) -> Keys {
-  Dispatcher([mode_of("m", bindings)], 500ms, 5s, ignored)
-}
+import ./helpers { keys_with, locks, mode_of, shown, ticked, typed }
 
 test "a shortcut fires with the locks on or off, however they're listed" {
   ignored = each(locks, ["num", "caps", "num"])
-  var keys = keys_with(["ctrl+s = save"], ignored)
+  var keys = keys_with(["ctrl+s = save"], ignored: ignored)
   expect typed(edit keys, "ctrl+s", 0ms) == "save[ctrl+s]"
   expect typed(edit keys, "ctrl+num+s", 10ms) == "save[ctrl+num+s]"
   expect typed(edit keys, "caps+ctrl+num+s", 20ms) == "save[caps+ctrl+num+s]"
@@ -25,7 +19,7 @@ test "with an empty list, or none, nothing is ignored" {
 }
 
 test "a sequence's chords stay whole when they're pending, fired or handed back" {
-  var keys = keys_with(["ctrl+x ctrl+s = save"])
+  var keys = keys_with(["ctrl+x ctrl+s = save"], ignored: locks)
   expect typed(edit keys, "ctrl+num+x", 0s) == ""
   expect "{keys.pending}" == "[ctrl+num+x]"
   expect keys.deadline() == 5s
@@ -35,7 +29,7 @@ test "a sequence's chords stay whole when they're pending, fired or handed back"
 }
 
 test "a binding that's typed with a lock on has the ordinary timeout" {
-  var keys = keys_with(["g = go", "g g = top"])
+  var keys = keys_with(["g = go", "g g = top"], ignored: locks)
   expect typed(edit keys, "g+num", 0s) == ""
   expect keys.deadline() == 500ms
   expect ticked(edit keys, 500ms) == "go[g+num]"
@@ -44,7 +38,7 @@ test "a binding that's typed with a lock on has the ordinary timeout" {
 }
 
 test "an exact step still wins over an open one with a lock on" {
-  var keys = keys_with(["f ... = find", "f esc = cancel"])
+  var keys = keys_with(["f ... = find", "f esc = cancel"], ignored: locks)
   expect typed(edit keys, "f+num", 0ms) == ""
   expect typed(edit keys, "esc+num", 10ms) == "cancel[f+num, esc+num]"
   expect typed(edit keys, "f+num", 20ms) == ""
@@ -60,7 +54,7 @@ test "a chord of only ignored symbols matches as the empty chord" {
 }
 
 test "a chord of only ignored symbols still takes a step, and so breaks a sequence" {
-  var keys = keys_with(["g g = top"])
+  var keys = keys_with(["g g = top"], ignored: locks)
   expect typed(edit keys, "g", 0ms) == ""
   expect typed(edit keys, "caps", 10ms) == "g caps"
   expect typed(edit keys, "g", 20ms) == ""
@@ -69,7 +63,7 @@ test "a chord of only ignored symbols still takes a step, and so breaks a sequen
 }
 
 test "the list lasts through a handler's change of modes, and one from outside" {
-  var keys = keys_with(["i = insert", "i i = other"]), log = List<Text>()
+  var keys = keys_with(["i = insert", "i i = other"], ignored: locks), log = List<Text>()
   inserting = mode_of("m", ["esc = leave"])
   expect typed(edit keys, "i+num", 0ms) == ""
   keys.feed(["esc", "num"], 10ms, (output, edit modes) => {
@@ -101,8 +95,10 @@ test "the bindings that list an ignored symbol are reported, in order" {
 }
 
 test "a disabled binding doesn't hold up a command, or break the shortcut after it" {
-  var keys =
-    keys_with(["g = go", "ctrl+x ctrl+s = save", "ctrl+s = search", "g ctrl+x caps+h = left"])
+  var keys = keys_with(
+    ["g = go", "ctrl+x ctrl+s = save", "ctrl+s = search", "g ctrl+x caps+h = left"],
+    ignored: locks,
+  )
   expect typed(edit keys, "g", 0ms) == "go[g]"
   expect typed(edit keys, "ctrl+x", 100ms) == ""
   expect keys.deadline() == 5.1s
@@ -112,13 +108,13 @@ test "a disabled binding doesn't hold up a command, or break the shortcut after 
 }
 
 test "a chord that only starts a disabled binding is handed back at once" {
-  var keys = keys_with(["j caps+k = left"])
+  var keys = keys_with(["j caps+k = left"], ignored: locks)
   expect typed(edit keys, "j", 0s) == "j"
   expect keys.deadline() is none
 }
 
 test "input still waits for a binding that starts as a disabled one does" {
-  var keys = keys_with(["j caps+k = left", "j l = right"])
+  var keys = keys_with(["j caps+k = left", "j l = right"], ignored: locks)
   expect typed(edit keys, "j", 0s) == ""
   expect keys.deadline() == 5s
   expect typed(edit keys, "l", 1s) == "right[j, l]"
@@ -152,7 +148,7 @@ test "input doesn't wait for a disabled binding in a mode that a handler stacks"
 }
 
 test "the wait follows the bindings that are added to a mode after it's stacked" {
-  var keys = keys_with([])
+  var keys = keys_with([], ignored: locks)
   keys.change_modes((edit modes) => modes[0].bind([["j"], ["caps"]], "left"), (_, edit _) => {})
   expect typed(edit keys, "j", 0s) == "j"
   keys.change_modes((edit modes) => modes[0].bind([["j"], ["l"]], "right"), (_, edit _) => {})
@@ -161,7 +157,7 @@ test "the wait follows the bindings that are added to a mode after it's stacked"
 
 test "a lock or a modifier that's fed by itself still takes a step" {
   alone = each("caps", "ctrl")
-  var keys = keys_with(["ctrl+x ctrl+s = save", "ctrl+s = search"])
+  var keys = keys_with(["ctrl+x ctrl+s = save", "ctrl+s = search"], ignored: locks)
   expect typed(edit keys, "ctrl+x", 0ms) == ""
   expect typed(edit keys, alone, 10ms) == "ctrl+x {alone}"
   expect typed(edit keys, "ctrl+s", 20ms) == "search[ctrl+s]"

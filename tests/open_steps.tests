@@ -1,7 +1,5 @@
-import chords { Chord, Dispatcher, shadows }
-import ./helpers { Keys, flushed, mode_of, shown, ticked, typed }
-
-fn keys_with(sequences: [Str]) -> Keys { Dispatcher([mode_of("m", sequences)], 500ms, 5s) }
+import chords { Chord, shadows }
+import ./helpers { keys_with, mode_of, shown, ticked, typed }
 
 const fireball = "down+... down+forward+... forward+punch+... = fireball"
 
@@ -69,33 +67,6 @@ test "input that an open binding matches has the ordinary timeout" {
   expect typed(edit keys, "b", 100ms) == ""
   expect keys.deadline() == 600ms
   expect ticked(edit keys, 600ms) == "m(a b+...)[a, b]"
-}
-
-// What the input leads to at once, and then, after a bar, what a flush adds.
-fn resolved(lower: [Str], upper: [Str], input: Str) -> Text {
-  var keys = Dispatcher([mode_of("lower", lower), mode_of("upper", upper)], 1s)
-  "{typed(edit keys, input)}|{flushed(edit keys)}"
-}
-
-test resolved {
-  // The longer binding wins, however loose it is.
-  ["a+... b", "a b+...", "... ... c"], [], "a b c" => "lower(... ... c)[a, b, c]|"
-  ["a+... b", "a b+...", "... ... c"], [], "a+x b" => "|lower(a+... b)[a+x, b]"
-
-  // The first step at which either is stricter decides, and not the total or the order of binding.
-  ["a+... ...", "b+... c"], [], "a+b c"            => "lower(b+... c)[a+b, c]|"
-  ["... b c", "a+... ... ..."], [], "a b c"        => "lower(a+... ... ...)[a, b, c]|"
-  ["b+... c", "a+... c"], [], "a+b c"              => "lower(b+... c)[a+b, c]|"
-
-  // An exact step wins even against an open one that lists as much.
-  ["a+b+...", "a+b"], [], "a+b a+b+c"              => "lower(a+b) lower(a+b+...)[a+b+c]|"
-
-  // The higher mode wins, however loose it is.
-  ["a", "a b"], ["..."], "a b"                     => "upper(...)[a] upper(...)[b]|"
-
-  // A lower binding isn't waited for on the input that it loses, but is on the rest.
-  ["a+... b"], ["a"], "a"                          => "upper(a)|"
-  ["a+... b"], ["a"], "a+x b"                      => "lower(a+... b)[a+x, b]|"
 }
 
 test "a mode that a handler stacks matches the rest with its open steps" {

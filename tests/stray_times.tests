@@ -1,11 +1,9 @@
 // Times that go backward, as after a wrong timestamp or a restart of the clock.
-import chords { Dispatcher, Timeout }
-import ./helpers { Keys, mode_of, ticked, typed }
-
-const largest = Duration.from_ms(Int.max_value())
+import chords { Timeout }
+import ./helpers { Keys, keys_with, largest_duration, ticked, typed }
 
 fn keys_after(input: Str, now: Duration, half_typed_timeout: Timeout = 5s) -> Keys {
-  var keys = Dispatcher([mode_of("m", ["d d", "g", "g g", "g d x"])], 500ms, half_typed_timeout)
+  var keys = keys_with(["d d", "g", "g g", "g d x"], 500ms, half_typed_timeout)
   expect typed(edit keys, input, now) == ""
   keys
 }
@@ -39,21 +37,21 @@ fn tick_after(input: Str, fed_at: Duration, now: Duration) -> Text {
 
 test tick_after {
   // A step back of just the pending input's timeout ends it.
-  "g", 10s, 9.5s               => "m(g)|[]"
-  "d", 10s, 5.001s             => "|[d]"
-  "d", 10s, 5s                 => "d|[]"
+  "g", 10s, 9.5s                                 => "m(g)|[]"
+  "d", 10s, 5.001s                               => "|[d]"
+  "d", 10s, 5s                                   => "d|[]"
 
   // What's left goes by its own timeout.
-  "g d", 10s, 9s               => "m(g)|[d]"
-  "g d", 10s, 5s               => "m(g) d|[]"
+  "g d", 10s, 9s                                 => "m(g)|[d]"
+  "g d", 10s, 5s                                 => "m(g) d|[]"
 
   // The ends of Duration's range are like any other times.
-  "d", -largest, -largest      => "|[d]"
-  "d", -largest + 1s, -largest => "|[d]"
-  "d", largest, -largest       => "d|[]"
+  "d", -largest_duration, -largest_duration      => "|[d]"
+  "d", -largest_duration + 1s, -largest_duration => "|[d]"
+  "d", largest_duration, -largest_duration       => "d|[]"
 }
 
 test "a huge timeout still means forever" {
-  var keys = keys_after("d", 1000h, half_typed_timeout: largest)
+  var keys = keys_after("d", 1000h, half_typed_timeout: largest_duration)
   expect typed(edit keys, "d", each(1h, -1_000_000h)) == "m(d d)"
 }
