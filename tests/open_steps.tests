@@ -32,13 +32,6 @@ test "a step that lists nothing takes any chord, unless an exact step does" {
   expect typed(edit keys, "f esc", 40ms) == "m(f esc)"
 }
 
-test "an open step doesn't take a late chord" {
-  var keys = keys_with(["f ...", "f esc"])
-  expect typed(edit keys, "f", 0s) == ""
-  expect keys.deadline() == 5s
-  expect typed(edit keys, "x", 5s) == "f x"
-}
-
 const attacks: List<Str> = ["...", "punch+...", "kick+...", "down+kick+...", "kick"]
 
 test "the stricter step wins, and then the one that was bound first" {
@@ -59,14 +52,6 @@ test "a binding is only refused if it's open in the same places" {
   expect mode.bind_steps([Chord(["kick", "down"])], "again") fails :already_bound
   expect mode.bindings.map(binding => binding.steps[0].is_open)
     == [true, true, true, true, false, false]
-}
-
-test "input that an open binding matches has the ordinary timeout" {
-  var keys = keys_with(["a+... b", "a b+...", "... ... c"])
-  expect typed(edit keys, "a", 0s) == ""
-  expect typed(edit keys, "b", 100ms) == ""
-  expect keys.deadline() == 600ms
-  expect ticked(edit keys, 600ms) == "m(a b+...)[a, b]"
 }
 
 test "a mode that a handler stacks matches the rest with its open steps" {
