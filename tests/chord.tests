@@ -1,3 +1,4 @@
+// A chord is a set of symbols in order of rank, and prints by itself with no quotes.
 import chords { Chord, Symbol }
 import sim
 import tasks

@@ -1,5 +1,6 @@
-import chords { Chord, Dispatcher, Output }
-import ./helpers { flushed, mode_of, typed }
+// Which command fires when several could, and what becomes of a sequence that fails.
+import chords { Chord, Dispatcher, Output, shadows }
+import ./helpers { flushed, keys_with, mode_of, typed }
 
 // What the input leads to at once, and then, after a bar, what a flush adds.
 fn in_one_mode(sequences: [Str], input: Str) -> Text {
@@ -66,6 +67,16 @@ test in_two_modes {
   // A lower binding isn't waited for on the input that it loses, but is on the rest.
   ["a+... b"], ["a"], "a"                          => "upper(a)|"
   ["a+... b"], ["a"], "a+x b"                      => "lower(a+... b)[a+x, b]|"
+}
+
+test "the stricter step wins, and then the one that was bound first" {
+  var keys = keys_with(["...", "punch+...", "kick+...", "down+kick+...", "kick"])
+  expect typed(edit keys, "kick") == "m(kick)"
+  expect typed(edit keys, "kick+punch") == "m(punch+...)[kick+punch]"
+  expect typed(edit keys, "down+kick+punch") == "m(down+kick+...)[down+kick+punch]"
+  expect typed(edit keys, "forward+kick") == "m(kick+...)[forward+kick]"
+  expect typed(edit keys, "down") == "m(...)[down]"
+  expect shadows(keys.modes).is_empty()
 }
 
 test "with no modes, everything is handed back" {

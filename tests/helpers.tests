@@ -3,7 +3,7 @@
 //
 // The binding "g g = top" has the command "top". With no "=", a command is its mode's name and its
 // steps, as in "m(g g)".
-import chords { Chord, Dispatcher, Mode, Output, Timeout }
+import chords { Chord, Dispatcher, Mode, Output, Symbol, Timeout, shadows }
 
 pub type Keys = Dispatcher<Text, Text>
 
@@ -79,4 +79,8 @@ pub fn interrupted(edit keys: Keys) -> Text {
   var outputs = List<Text>()
   keys.change_modes((edit _) => {}, (output, edit _) => outputs.push(shown(output)))
   outputs.join(" ")
+}
+
+pub fn report_lines<S: Symbol + Shown>(modes: [Mode<S, Text>]) -> List<Text> {
+  shadows(modes).map(shadow => "{shadow}")
 }

@@ -1,4 +1,6 @@
-import chords { BindError, Mode }
+// Which bindings a mode accepts, and which it refuses.
+import chords { BindError, Chord, Mode }
+import ./helpers { mode_of }
 
 test "a binding may begin another, whichever comes first" {
   var mode = Mode<Text, Int>("normal")
@@ -15,6 +17,16 @@ test "an empty or repeated sequence is refused, and changes nothing" {
   expect mode.bind([], 2) fails :no_steps
   expect mode.bind([["s", "ctrl", "s"]], 3) fails :already_bound
   expect mode.bindings.map(binding => binding.command) == [1]
+}
+
+test "a binding is only refused if it's open in the same places" {
+  var mode = mode_of("m", ["...", "punch+...", "kick+...", "down+kick+...", "kick"])
+  expect mode.bind_steps([Chord.open(["kick", "down", "kick"])], "again") fails :already_bound
+  expect mode.bind_steps([], "nothing") fails :no_steps
+  mode.bind([["down", "kick"]], "exact")
+  expect mode.bind_steps([Chord(["kick", "down"])], "again") fails :already_bound
+  expect mode.bindings.map(binding => binding.steps[0].is_open)
+    == [true, true, true, true, false, false]
 }
 
 expect "{BindError.no_steps}" == "a binding needs at least one step"

@@ -1,5 +1,6 @@
+// Changes of modes, by a handler or from outside, and which modes the input around them gets.
 import chords { Dispatcher, Mode, Output }
-import ./helpers { mode_of, shown, symbols_in, typed }
+import ./helpers { keys_with, mode_of, shown, symbols_in, typed }
 
 fn normal_mode() -> Mode<Text, Text> { mode_of("normal", ["i", "i w w", "x"]) }
 
@@ -69,6 +70,21 @@ test "a chord that's handed back can change the modes too" {
   }
 
   expect log == ["a", "insert(w x)"]
+}
+
+test "a mode that a handler stacks matches the rest with its open steps" {
+  var keys = keys_with(["i", "i i"]), log = List<Text>()
+  finding = mode_of("insert", ["f ..."])
+  expect typed(edit keys, "i", 0s) == ""
+  keys.feed(["f"], 100ms, (output, edit modes) => {
+    log.push(shown(output))
+    modes.push(finding)
+  })
+
+  expect log == ["m(i)"]
+  expect "{keys.pending}" == "[f]"
+  expect keys.deadline() == 5100ms
+  expect typed(edit keys, "x", 3s) == "insert(f ...)[f, x]"
 }
 
 test "the stack is just what a change made it, however tall, and keeps its empty modes" {

@@ -1,5 +1,5 @@
-import chords { Chord, shadows }
-import ./helpers { keys_with, mode_of, shown, ticked, typed }
+// Which chords an open step matches. dispatch.tests has which binding wins if several match.
+import ./helpers { keys_with, typed }
 
 const fireball = "down+... down+forward+... forward+punch+... = fireball"
 
@@ -30,41 +30,4 @@ test "a step that lists nothing takes any chord, unless an exact step does" {
   expect typed(edit keys, "f", 20ms) == ""
   expect typed(edit keys, "()", 30ms) == "m(f ...)[f, ()]"
   expect typed(edit keys, "f esc", 40ms) == "m(f esc)"
-}
-
-const attacks: List<Str> = ["...", "punch+...", "kick+...", "down+kick+...", "kick"]
-
-test "the stricter step wins, and then the one that was bound first" {
-  var keys = keys_with(attacks)
-  expect typed(edit keys, "kick") == "m(kick)"
-  expect typed(edit keys, "kick+punch") == "m(punch+...)[kick+punch]"
-  expect typed(edit keys, "down+kick+punch") == "m(down+kick+...)[down+kick+punch]"
-  expect typed(edit keys, "forward+kick") == "m(kick+...)[forward+kick]"
-  expect typed(edit keys, "down") == "m(...)[down]"
-  expect shadows(keys.modes).is_empty()
-}
-
-test "a binding is only refused if it's open in the same places" {
-  var mode = mode_of("m", attacks)
-  expect mode.bind_steps([Chord.open(["kick", "down", "kick"])], "again") fails :already_bound
-  expect mode.bind_steps([], "nothing") fails :no_steps
-  mode.bind([["down", "kick"]], "exact")
-  expect mode.bind_steps([Chord(["kick", "down"])], "again") fails :already_bound
-  expect mode.bindings.map(binding => binding.steps[0].is_open)
-    == [true, true, true, true, false, false]
-}
-
-test "a mode that a handler stacks matches the rest with its open steps" {
-  var keys = keys_with(["i", "i i"]), log = List<Text>()
-  finding = mode_of("insert", ["f ..."])
-  expect typed(edit keys, "i", 0s) == ""
-  keys.feed(["f"], 100ms, (output, edit modes) => {
-    log.push(shown(output))
-    modes.push(finding)
-  })
-
-  expect log == ["m(i)"]
-  expect "{keys.pending}" == "[f]"
-  expect keys.deadline() == 5100ms
-  expect typed(edit keys, "x", 3s) == "insert(f ...)[f, x]"
 }

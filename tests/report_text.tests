@@ -1,12 +1,85 @@
-// Whatever the symbols are, a person can tell from the report which keys a binding has. So these
-// tests read its text back, with none of the package's code.
-import chords { Chord, Mode, shadows }
+// How the report prints, and which symbols it quotes.
+import chords { Chord, Dispatcher, Mode, Symbol, shadows }
 import sim
+import ./helpers { mode_of, report_lines }
+
+// ## Whole lines
+
+test "a shadow prints as a sentence" {
+  found = shadows([mode_of("base", ["ctrl+x s"]), mode_of("cua", ["ctrl+x"])])
+  expect "{found[0]}"
+    == "ctrl+x s (base(ctrl+x s), in base) is hidden by ctrl+x (cua(ctrl+x), in cua)"
+}
+
+// The printed report for a mode named base, below one named top.
+fn report_on<S: Symbol + Shown>(base: [List<List<S>>], top: [List<List<S>>]) -> List<Text> {
+  var modes = [Mode<S, Text>("base"), Mode<S, Text>("top")]
+  for steps in base { modes[0].bind(steps, "old") }
+  for steps in top { modes[1].bind(steps, "new") }
+  report_lines(modes)
+}
+
+test "a hidden space shows in the report, though its chord still prints as a space" {
+  expect report_on<Char>([[[' '], ['f']]], [[[' ']]])
+    == [`" " f (old, in base) is hidden by " " (new, in top)`]
+  expect "{Chord<Char>([' '])}" == " "
+}
+
+test "control characters and a plus are quoted in the report, and a backslash isn't" {
+  sequences: List<List<List<Char>>> = [[['\n']], [['\u{1b}']], [['\\']], [['+', 'a']]]
+  expect report_on(sequences, sequences) == [
+    `"\n" (old, in base) is hidden by "\n" (new, in top)`,
+    `"\u{1b}" (old, in base) is hidden by "\u{1b}" (new, in top)`,
+    `\ (old, in base) is hidden by \ (new, in top)`,
+    `"+"+a (old, in base) is hidden by "+"+a (new, in top)`,
+  ]
+}
+
+test "a text is quoted as a whole, and the empty chord isn't" {
+  expect report_on<Text>([[["page up"], [], [`\"`]]], [[["page up"]]])
+    == [`"page up" () "\\\"" (old, in base) is hidden by "page up" (new, in top)`]
+}
+
+type Key = named(Text) | page_up
+
+Key is Symbol {
+  fn rank(self) -> Text { "{self}" }
+}
+
+test "a symbol of the user's own type is quoted by its text, and a command or a name never is" {
+  var mode = Mode<Key, Text>("my\tmode")
+  mode.bind([[:page_up], [:named("a b")]], `say "hi"`)
+  entry = `page_up "named(\"a b\")" (say "hi", in my` + "\tmode)"
+  expect "{shadows([mode, mode])[0]}" == "{entry} is hidden by {entry}"
+}
+
+test "three dots as a symbol can't be mistaken for an open step" {
+  var modes = [Mode<Text, Text>("base"), Mode<Text, Text>("top")]
+  for step in [Chord<Text>(["..."]), Chord<Text>.open(["a", "+"]), Chord<Text>(["\u{a0}"])] {
+    modes[0].bind_steps([step], "old")
+    modes[1].bind_steps([step], "new")
+  }
+
+  expect report_lines(modes) == [
+    `"..." (old, in base) is hidden by "..." (new, in top)`,
+    `"+"+a+... (old, in base) is hidden by "+"+a+... (new, in top)`,
+    `"\u{a0}" (old, in base) is hidden by "\u{a0}" (new, in top)`,
+  ]
+
+  var keys = Dispatcher<Text, Text>([], 500ms), texts = List<Text>()
+  keys.feed(["\u{a0}"], 0s, (output, edit _) => if output is :unused(chord) {
+    texts.push("{chord}")
+  })
+
+  expect texts == ["\u{a0}"]
+}
+
+// ## Which symbols are quoted
 
 type Steps = List<Chord<Text>>
 
 // How both halves of a report's line print these steps.
-fn printed(steps: Steps) -> Text {
+fn printed_steps(steps: Steps) -> Text {
   var mode = Mode<Text, Int>("m")
   mode.bind_steps(steps, 0)
   line = "{shadows([mode, mode])[0]}"
@@ -15,7 +88,7 @@ fn printed(steps: Steps) -> Text {
   text
 }
 
-fn printed_symbol(symbol: Str) -> Text { printed([Chord<Text>([symbol])]) }
+fn printed_symbol(symbol: Str) -> Text { printed_steps([Chord<Text>([symbol])]) }
 
 test printed_symbol {
   ""             => `""`
@@ -65,6 +138,10 @@ test "just the listed blanks are escaped, and their neighbors aren't" {
 }
 
 fn text_of(code: Int) -> Text { "{Char.of(u32(code)) else panic("not a character")}" }
+
+// ## Reading the report back
+// Whatever the symbols are, a person can tell from the report which keys a binding has. So these
+// tests read its text back, with none of the package's code.
 
 // Splits at each separator that isn't inside quotes.
 fn split_outside_quotes(text: Str, separator: Char) -> List<Text> {
@@ -125,7 +202,7 @@ fn read_step(text: Str) -> (List<Text>, Bool) {
 }
 
 fn expect_readable(steps: Steps) {
-  text = printed(steps)
+  text = printed_steps(steps)
   for char in text.chars { expect 0x20 <= Int(char) < 0x7f or Int(char) > 0x9f }
 
   expect split_outside_quotes(text, ' ').map(read_step)
