@@ -207,7 +207,7 @@ fn random_input(stack: Stack) -> List<Int> {
   sequence[..sequence.size - Sim.below(2)].map(step => step.typed(random_fed_chord()))
 }
 
-type Recorder { plan: Plan, ignored: Int = 0, turn: Int = 0, results: List<Result> = [] }
+type Recorder { plan: Plan, ignored: Int, turn: Int = 0, results: List<Result> = [] }
 
 fn Recorder.handle(edit self, output: Output<Int, Command>, edit modes: List<Mode<Int, Command>>) {
   @results.push(result_of(output, @ignored))
@@ -231,47 +231,43 @@ fn compare_session(ignored: Int) {
   unit = sim.one_of([1us, 5ms, 1s, 10h])
   timeout = unit * 3
   half_typed_timeout = sim.one_of<Timeout?>([none, unit, unit * 5, unit * Int.max_value()])
-  var keys = Dispatcher(modes_of(plan.stack(0)), timeout, half_typed_timeout, symbols_of(ignored))
-  var real = Recorder { plan, ignored }
+  var real = Session(plan, half_typed_timeout, ignored, timeout)
   var model = Model { plan, timeout, half_typed_timeout, ignored }
   var fed = List<Int>(), now = 0s
   for _ in 0..100 {
     now += unit * sim.one_of([0, 0, 0, 0, 1, 1, 2, 3, -1, -3, -5])
     match Sim.below(12) {
       0 => {
-        keys.flush((output, edit modes) => real.handle(output, edit modes))
+        real.flush()
         model.flush()
       }
       1 => {
         turn = Sim.below(plan.stacks.size)
-        keys.change_modes(
-          (edit modes) => { modes = modes_of(plan.stack(turn)) },
-          (output, edit modes) => real.handle(output, edit modes),
-        )
-        real.turn = turn
+        real.change_modes(turn)
         model.flush()
         model.turn = turn
       }
       2 | 3 => {
-        keys.tick(now, (output, edit modes) => real.handle(output, edit modes))
+        real.tick(now)
         model.tick(now)
       }
       else => for typed in random_input(model.stack()) {
         bits = typed | (Sim.below(16) & ignored)
         fed.push(bits)
-        keys.feed(symbols_of(bits), now, (output, edit modes) => real.handle(output, edit modes))
+        real.feed(bits, now)
         model.feed(bits, now)
       }
     }
 
-    expect real.results == model.results
-    expect keys.modes.map(mode => mode.bindings.map(binding => binding.command.1)) == model.stack()
-    expect keys.deadline()
+    expect real.results() == model.results
+    expect real.keys.modes.map(mode => mode.bindings.map(binding => binding.command.1))
+      == model.stack()
+    expect real.keys.deadline()
       == if model.pending.is_empty() { none } else { model.fed_at + model.current_timeout() }
 
     // These hold whatever the model says.
-    pending = keys.pending.map(chord => chord.symbols.sum())
-    expect real.results.flat_map(result => result.1) + pending == fed
+    pending = real.keys.pending.map(chord => chord.symbols.sum())
+    expect real.results().flat_map(result => result.1) + pending == fed
     expect pending.is_empty() or model.stack().flatten().any(steps => steps.size > pending.size)
   }
 }
@@ -280,23 +276,21 @@ fn compare_session(ignored: Int) {
 test "the same commands fire at the same times with the locks on or off" (_seed: Int) {
   plan = random_plan()
   locks = 4 | spare
-  enabled = plan.without_disabled(locks)
-  var on = Dispatcher(modes_of(plan.stack(0)), 3s, 5s, ignored: symbols_of(locks))
-  var off = Dispatcher(modes_of(enabled.stack(0)), 3s, 5s)
-  var with_locks = Recorder { plan, ignored: locks }, plain = Recorder { plan: enabled }, now = 0s
+  var on = Session(plan, 5s, ignored: locks)
+  var off = Session(plan.without_disabled(locks), 5s, ignored: 0), now = 0s
   for _ in 0..50 {
-    for typed in random_input(plan.stack(plain.turn)) {
+    for typed in random_input(plan.stack(off.recorder.turn)) {
       now += sim.one_of([0s, 0s, 0s, 1s, 3s, 5s])
       bits = typed & ~locks
       held = bits | (Sim.below(16) & locks)
-      on.feed(symbols_of(held), now, (output, edit modes) => with_locks.handle(output, edit modes))
-      off.feed(symbols_of(bits), now, (output, edit modes) => plain.handle(output, edit modes))
-      expect on.deadline() == off.deadline()
-      expect with_locks.results.size == plain.results.size
+      on.feed(held, now)
+      off.feed(bits, now)
+      expect on.keys.deadline() == off.keys.deadline()
+      expect on.results().size == off.results().size
     }
   }
 
-  expect with_locks.results.map(result => result.0) == plain.results.map(result => result.0)
+  expect on.results().map(result => result.0) == off.results().map(result => result.0)
 }
 
 fn Plan.without_disabled(self, ignored: Int) -> Plan {
@@ -308,12 +302,17 @@ fn Plan.without_disabled(self, ignored: Int) -> Plan {
   Plan { ..self, stacks }
 }
 
-// A dispatcher and its outputs, for the tests that compare two of them and don't use the model.
+// A real dispatcher and its outputs.
 type Session { keys: Dispatcher<Int, Command>, recorder: Recorder }
 
-fn Session.new(plan: Plan, half_typed_timeout: Timeout, ignored: Int) -> Session {
+fn Session.new(
+  plan: Plan,
+  half_typed_timeout: Timeout?,
+  ignored: Int,
+  timeout: Timeout = 3s,
+) -> Session {
   Session {
-    keys: Dispatcher(modes_of(plan.stack(0)), 3s, half_typed_timeout, symbols_of(ignored)),
+    keys: Dispatcher(modes_of(plan.stack(0)), timeout, half_typed_timeout, symbols_of(ignored)),
     recorder: Recorder { plan, ignored },
   }
 }
@@ -326,10 +325,26 @@ fn Session.tick(edit self, now: Duration) {
   @keys.tick(now, (output, edit modes) => @recorder.handle(output, edit modes))
 }
 
+fn Session.flush(edit self) {
+  @keys.flush((output, edit modes) => @recorder.handle(output, edit modes))
+}
+
+// Puts the plan's stack for this turn in place, from outside.
+fn Session.change_modes(edit self, turn: Int) {
+  next = modes_of(@recorder.plan.stack(turn))
+  @keys.change_modes(
+    (edit modes) => { modes = next },
+    (output, edit modes) => @recorder.handle(output, edit modes),
+  )
+  @recorder.turn = turn
+}
+
+fn Session.results(self) -> [Result] { @recorder.results }
+
 fn Session.stack(self) -> Stack { @recorder.plan.stack(@recorder.turn) }
 
 fn expect_alike(a: Session, b: Session) {
-  expect a.recorder.results == b.recorder.results
+  expect a.results() == b.results()
   expect a.keys.pending == b.keys.pending
   expect a.keys.deadline() == b.keys.deadline()
 }
@@ -415,7 +430,7 @@ test "chords that are both timeouts apart never join, whichever way the clock ju
   var flushed = copy jumped, now = 0s
   for _ in 0..50 {
     now += sim.one_of([5s, -5s, 1000h, -1000h])
-    flushed.keys.flush((output, edit modes) => flushed.recorder.handle(output, edit modes))
+    flushed.flush()
     if Sim.below(2) == 0 {
       jumped.tick(now)
       expect_alike(jumped, flushed)
