@@ -1,5 +1,5 @@
 // A chord is a set of symbols in order of rank, and prints by itself with no quotes.
-import chords { Chord, Symbol }
+import chords { Chord, Dispatcher, Symbol }
 import sim
 import tasks
 
@@ -61,4 +61,40 @@ Shift is Symbol {
 test "a tie between ranks is caught" {
   sim.allow_panics(1)
   expect tasks.isolated(() => Chord<Shift>([:left, :right])) fails tasks.StopReport { .. }
+}
+
+type Tied = a | num
+
+Tied is Symbol {
+  fn rank(self) -> Int { 0 }
+}
+
+fn handed_back(symbols: [Tied]) -> List<List<Tied>> {
+  var keys = Dispatcher<Tied, ()>([], 500ms, 5s, ignored: [:num]), chords = List<List<Tied>>()
+  keys.feed(symbols, 0s, (output, edit _) => if output is :unused(chord) {
+    chords.push(chord.symbols)
+  })
+
+  chords
+}
+
+test "a tie panics once both symbols are in a chord, even if one is ignored" {
+  expect handed_back([:a]) == [[:a]]
+  expect handed_back([:num]) == [[:num]]
+  sim.allow_panics(1)
+  expect tasks.isolated(() => handed_back([:a, :num])) fails tasks.StopReport { .. }
+}
+
+type Stick = neutral | sideways
+
+Stick is Symbol {
+  fn rank(self) -> F64 {
+    if self is :neutral { 0.0 / 0.0 } else { 0.0 }
+  }
+}
+
+test "a rank that's a NaN only panics beside another symbol" {
+  expect Chord<Stick>([:neutral]).symbols == [:neutral]
+  sim.allow_panics(1)
+  expect tasks.isolated(() => Chord<Stick>([:neutral, :sideways])) fails tasks.StopReport { .. }
 }

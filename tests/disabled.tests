@@ -1,6 +1,6 @@
 // Bindings that list an ignored symbol. They're reported, never fire and never make input wait.
 import chords { Dispatcher, Mode }
-import ./helpers { keys_with, locks, mode_of, shown, typed }
+import ./helpers { keys_with, locks, mode_of, report_lines, shown, typed }
 
 test "a binding that lists a lock doesn't take a shortcut away" {
   lower = mode_of("m", ["ctrl+s = save"])
@@ -16,6 +16,14 @@ test "the bindings that list an ignored symbol are reported, in order" {
   expect "{report}" == "[x caps (second, in m), caps+num (both, in m), num+... (open, in m)]"
   expect report.map(found => found.layer) == [0, 0, 1]
   expect Dispatcher([lower, upper], 500ms).disabled_bindings().is_empty()
+}
+
+test "a binding that's both hidden and disabled needn't fire the one that's blamed" {
+  modes = [mode_of("base", ["caps+h = left", "h = help"]), mode_of("top", ["caps+h = back"])]
+  var keys = Dispatcher(modes, 500ms, 5s, ignored: ["caps"])
+  expect report_lines(modes) == ["caps+h (left, in base) is hidden by caps+h (back, in top)"]
+  expect keys.disabled_bindings().map(found => found.binding.command) == ["left", "back"]
+  expect typed(edit keys, "caps+h") == "help[caps+h]"
 }
 
 test "a disabled binding doesn't hold up a command, or break the shortcut after it" {
@@ -42,6 +50,21 @@ test "input still waits for a binding that starts as a disabled one does" {
   expect typed(edit keys, "j", 0s) == ""
   expect keys.deadline() == 5s
   expect typed(edit keys, "l", 1s) == "right[j, l]"
+}
+
+// These bindings are long enough to reach the shortcut in `Mode.is_disabled`.
+test "input doesn't wait for a long binding that's only disabled at its last step" {
+  var keys = keys_with(["a b c d caps+e"], ignored: ["caps"])
+  expect typed(edit keys, "a") == "a"
+}
+
+test "input waits for a long binding that isn't disabled, whether or not another one is" {
+  bindings = each<List<Str>>(["a b c d caps+e", "a b c d e"], ["a b c d e"])
+  var keys = keys_with(bindings, ignored: ["caps"])
+  expect typed(edit keys, "a") == ""
+  expect "{keys.pending}" == "[a]"
+  expect keys.deadline() == 5s
+  expect typed(edit keys, "b c d caps+e") == "m(a b c d e)[a, b, c, d, caps+e]"
 }
 
 test "with nothing ignored, input waits for a binding that lists a lock" {

@@ -38,6 +38,17 @@ test "a binding that's typed with a lock on has the ordinary timeout" {
   expect typed(edit keys, "g", 1.1s) == "top[g+num, g]"
 }
 
+test "what a deadline leaves keeps its locks, and gets its own timeout" {
+  bindings = ["g = go", "ctrl+x ctrl+s = save", "ctrl+s = search", "g ctrl+x h = help"]
+  var keys = keys_with(bindings, ignored: locks)
+  expect typed(edit keys, "g+num", 0ms) == ""
+  expect typed(edit keys, "caps+ctrl+x", 100ms) == ""
+  expect ticked(edit keys, 600ms) == "go[g+num]"
+  expect "{keys.pending}" == "[caps+ctrl+x]"
+  expect keys.deadline() == 5.1s
+  expect typed(edit keys, "ctrl+s", 1s) == "save[caps+ctrl+x, ctrl+s]"
+}
+
 test "an exact step still wins over an open one with a lock on" {
   var keys = keys_with(["f ... = find", "f esc = cancel"], ignored: locks)
   expect typed(edit keys, "f+num", 0ms) == ""

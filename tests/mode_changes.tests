@@ -1,6 +1,6 @@
 // Changes of modes, by a handler or from outside, and which modes the input around them gets.
 import chords { Dispatcher, Mode, Output }
-import ./helpers { keys_with, mode_of, shown, symbols_in, typed }
+import ./helpers { interrupted, keys_with, mode_of, shown, symbols_in, typed }
 
 fn normal_mode() -> Mode<Text, Text> { mode_of("normal", ["i", "i w w", "x"]) }
 
@@ -113,6 +113,13 @@ test "a change from outside resolves pending input in the old modes, and then ap
   expect keys.pending.is_empty()
   expect keys.modes.map(mode => mode.name) == ["insert", "dialog"]
   expect typed(edit keys, "w") == "dialog(w)"
+}
+
+test "a change from outside breaks a sequence, even if it changes nothing" {
+  var keys = keys_with(["ctrl+x ctrl+s = save", "ctrl+s = search"])
+  expect typed(edit keys, "ctrl+x", 0ms) == ""
+  expect interrupted(edit keys) == "ctrl+x"
+  expect typed(edit keys, "ctrl+s", 100ms) == "search[ctrl+s]"
 }
 
 test "a change that fails loses no input" {

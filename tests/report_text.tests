@@ -112,6 +112,12 @@ test printed_symbol {
   "…"            => "…"
 }
 
+test "an open step's symbols are quoted in the report, but not when it prints by itself" {
+  step = Chord<Text>.open(["page up", "+"])
+  expect "{step}" == "++page up+..."
+  expect printed_steps([step]) == `"+"+"page up"+...`
+}
+
 test "just the listed blanks are escaped, and their neighbors aren't" {
   blanks: List<(Int, Int)> = [
     (0xa0, 0xa0),

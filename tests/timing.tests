@@ -318,3 +318,25 @@ test "a flush or a change from outside ends even an endless wait" {
   expect interrupted(edit keys) == "a"
   expect keys.deadline() is none
 }
+
+test "a huge timeout runs out after a step back that's as long as it is" {
+  var keys = keys_with(["d d = delete"], half_typed_timeout: largest_duration)
+  expect typed(edit keys, "d", 0s) == ""
+  expect ticked(edit keys, -largest_duration + 1us) == ""
+  expect "{keys.pending}" == "[d]"
+  expect keys.deadline() == largest_duration
+  expect ticked(edit keys, -largest_duration) == "d"
+}
+
+test "a chord at the very largest time stays pending until the next call" {
+  var keys = keys_with(["g = go", "g g = top"])
+  expect typed(edit keys, "g", largest_duration) == ""
+  expect "{keys.pending}" == "[g]"
+  expect keys.deadline() == largest_duration
+
+  var twice = copy keys
+  expect ticked(edit keys, largest_duration) == "go[g]"
+  expect keys.pending.is_empty()
+  expect typed(edit twice, "g", largest_duration) == "go[g]"
+  expect "{twice.pending}" == "[g]"
+}
