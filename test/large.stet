@@ -65,21 +65,28 @@ fn long_binding(half_typed_timeout: Timeout?, ignored: [Int] = []) {
   Console.print("10,000 chords against a binding of 1,000 steps in {Clock.monotonic() - start}")
 }
 
-// 1,000 bindings of five open steps, against chords of 30 symbols. It's a hard case, since each
+// 1,000 bindings of all open steps, against chords of 30 symbols. It's a hard case, since each
 // binding matches until its last step, and each step lists symbols from all through the chord.
-fn open_bindings<S: Symbol>(kind: Str, symbol: fn(Int) -> S, ignored: [S] = []) {
+fn open_bindings<S: Symbol>(
+  kind: Str,
+  symbol: fn(Int) -> S,
+  ignored: [S] = [],
+  steps: Int = 5,
+  rounds: Int = 200,
+) {
   held = List.filled_by(29, n => symbol(n))
   var rng = random.new(1), mode = Mode<S, Int>("open")
   for n in 0..1000 {
-    start = List.filled_by(4, _ => Chord.open(held.filter(_ => rng.below(4) == 0)))
+    start = List.filled_by(steps - 1, _ => Chord.open(held.filter(_ => rng.below(4) == 0)))
     mode.bind_steps(start + [Chord.open([symbol(100 + n)])], n)
   }
 
   var keys = Dispatcher([mode], timeout: 1s, half_typed_timeout: 5s, ignored), commands = 0
   var start = Clock.monotonic()
-  for n in 0..2000 {
-    // Only every tenth chord ends a binding, so the sequence keeps failing and starting again.
-    last = symbol(if n % 10 == 9 { 100 + n / 10 } else { 99 })
+  round_size = 2 * steps
+  for n in 0..rounds * round_size {
+    // Only a round's last chord ends a binding, so the sequence keeps failing and starting again.
+    last = symbol(if (n + 1) % round_size == 0 { 100 + n / round_size } else { 99 })
     chord = copy held + [last] + ignored.first_items(2)
     keys.feed(chord, 0s, (output, edit _) => if output is :fired(command, _) {
       if command != commands { panic("the wrong open binding fired") }
@@ -87,8 +94,9 @@ fn open_bindings<S: Symbol>(kind: Str, symbol: fn(Int) -> S, ignored: [S] = []) 
     })
   }
 
-  if commands != 200 { panic("an open binding didn't fire") }
-  Console.print("a chord of 30 {kind} took {(Clock.monotonic() - start) / 2000}")
+  if commands != rounds { panic("an open binding didn't fire") }
+  per_chord = (Clock.monotonic() - start) / (rounds * round_size)
+  Console.print("a chord of 30 {kind} took {per_chord}, with {steps} steps")
 
   start = Clock.monotonic()
   if shadows([mode, mode]).size != 1000 { panic("the report has the wrong size") }
@@ -124,6 +132,21 @@ fn long_deadline() {
   Console.print("a deadline for 4,000 pending chords in {Clock.monotonic() - start}")
 }
 
+// Stacking a mode that the caller keeps makes a copy of it.
+fn kept_mode(size: Int) {
+  var mode = Mode<Int, Int>("kept")
+  for n in 0..size { mode.bind([[n / 2500], [n / 50 % 50], [n % 50]], n) }
+
+  var keys = Dispatcher<Int, Int>([], timeout: 1s)
+  start = Clock.monotonic()
+  for _ in 0..10 {
+    keys.change_modes((edit modes) => modes.push(mode), (_, edit _) => {})
+  }
+
+  if keys.modes.sum(kept => kept.bindings.size) != 10 * size { panic("a copy lost bindings") }
+  Console.print("a copy of {size.with_commas()} bindings took {(Clock.monotonic() - start) / 10}")
+}
+
 fn main() {
   Console.print("With one timeout:")
   many_bindings(half_typed_timeout: none)
@@ -136,6 +159,7 @@ fn main() {
   Console.print("With 1,000 open bindings:")
   open_bindings("numbers", n => n)
   open_bindings("texts", n => "key {n.zero_pad(4)}")
+  open_bindings("texts", n => "key {n.zero_pad(4)}", steps: 20, rounds: 10)
 
   Console.print("With a second timeout, and 1,000 ignored symbols of which two are held:")
   ignored = List.filled_by(1000, n => -1 - n)
@@ -148,4 +172,8 @@ fn main() {
 
   Console.print("With a deadline that leaves input pending:")
   long_deadline()
+
+  Console.print("With a mode that's stacked and also kept:")
+  kept_mode(1000)
+  kept_mode(50_000)
 }
