@@ -81,6 +81,8 @@ pub fn Dispatcher.feed(
 // move it, either way, and a tick may leave a later one.
 pub fn Dispatcher.deadline(self) -> Duration? {
   claim (result is none) == @pending.is_empty()
+  claim never panics
+  claim terminates
 
   if @pending.is_empty() { none } else { @last_fed_at + @current_timeout() }
 }
