@@ -40,11 +40,7 @@ None.
    blank characters, which README.md gives, is the limit.
 
 ## Other rules
-- Two symbols with one rank panic when they first meet in a chord, even if one is ignored.
 - Times may be negative.
-- A deadline stops at the largest Duration, about 36,000 years, so a huge timeout means forever. It
-  only runs out at that time, or after a step back that's at least as long as it is.
-- If a change of modes from outside fails, the flush before it and the edits that it had made stand.
 - A mode blocks those below it wholesale only if it binds the one step `...`.
-- An open step that's printed outside the report also ends in `...`, and its symbols aren't quoted.
+- An open step that's printed outside the report also ends in `...`.
 - Modes' names needn't differ, and a mode may be stacked twice. The report also gives each layer.
